@@ -1,0 +1,85 @@
+// Meters, which say how many beats a bar has and how strong each of them is.
+
+pub type Positive = Int where it >= 1
+
+// A higher accent is a stronger beat. Only the order of the accents matters.
+pub type Accent = u8
+
+pub type MeterProblem = no_beats | weak_downbeat
+
+MeterProblem is Shown {
+  fn text(self) -> Text {
+    match self {
+      :no_beats => "a meter needs at least one beat"
+      :weak_downbeat => "the first beat has to be stronger than all the others"
+    }
+  }
+}
+
+// A beat is what the time signature counts, so 6/8 has six, and its unit is 8. Each beat has a
+// depth, which is 0 for the downbeat, 1 for the next strongest beats, and so on.
+pub type Meter { pub readonly depths: List<Size>, pub readonly unit: Positive }
+  claim @depths.size >= 1
+
+Meter is Equal
+
+// The usual reading of a time signature. Beats go in threes if they can, and otherwise in twos with
+// any three at the end. More than three groups are grouped again in the same way.
+pub fn Meter.new(beats: Positive, unit: Positive) -> Meter {
+  Meter { depths: usual_depths(beats), unit }
+}
+
+// A bar of groups that each begin with a strong beat, such as [3, 2, 2] for a 7/8 of 3+2+2.
+pub fn Meter.grouped(groups: [Positive], unit: Positive) -> Meter fails MeterProblem {
+  claim fails == groups.is_empty()
+
+  if groups.is_empty() { fail MeterProblem.no_beats }
+  Meter { depths: fill_groups(groups, one_group(groups.size)), unit }
+}
+
+// A bar with an accent for each beat, such as [3, 1, 2, 1] for 4/4.
+pub fn Meter.accented(accents: [Accent], unit: Positive) -> Meter fails MeterProblem {
+  claim if succeeds { result.depths.size == accents.size }
+
+  downbeat = accents.first() else fail MeterProblem.no_beats
+  if accents[1..].any(accent => accent >= downbeat) { fail MeterProblem.weak_downbeat }
+
+  in_use = Set.of(accents)
+  Meter { depths: accents.map(accent => in_use.count(other => other > accent)), unit }
+}
+
+pub fn Meter.beats(self) -> Positive { @depths.size }
+
+// The depth of the weakest beats.
+internal fn Meter.deepest(self) -> Size { deepest_of(@depths) }
+
+fn deepest_of(depths: [Size]) -> Size { depths.max() else 0 }
+
+fn one_group(beats: Positive) -> List<Size> { List.filled_by(beats, beat => min(beat, 1)) }
+
+fn usual_depths(beats: Positive) -> List<Size> {
+  decreases beats
+  claim result.size >= 1
+
+  if beats <= 3 { return one_group(beats) }
+
+  size: Positive = if beats % 3 == 0 { 3 } else { 2 }
+  var groups = List.filled(beats / size, size)
+  groups[groups.size - 1] += beats % size
+  fill_groups(groups, usual_depths(groups.size))
+}
+
+// Returns the depth of every beat, given that of the first beat in each group.
+fn fill_groups(groups: [Positive], first_depths: [Size]) -> List<Size> {
+  require first_depths.size == groups.size
+  claim result.size >= groups.size
+
+  weak = deepest_of(first_depths) + 1
+  var depths = List<Size>()
+  for index, size in groups {
+    depths.push(first_depths[index])
+    depths.grow_by(size - 1, weak)
+  }
+
+  depths
+}

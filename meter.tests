@@ -1,0 +1,37 @@
+test "time signatures get their usual strong and weak beats" {
+  expect Meter(1, 4).depths == [0]
+  expect Meter(2, 2).depths == [0, 1]
+  expect Meter(3, 4).depths == [0, 1, 1]
+  expect Meter(4, 4).depths == [0, 2, 1, 2]
+  expect Meter(5, 4).depths == [0, 2, 1, 2, 2]
+  expect Meter(6, 8).depths == [0, 2, 2, 1, 2, 2]
+  expect Meter(7, 8).depths == [0, 2, 1, 2, 1, 2, 2]
+  expect Meter(8, 8).depths == [0, 3, 2, 3, 1, 3, 2, 3]
+  expect Meter(9, 8).depths == [0, 2, 2, 1, 2, 2, 1, 2, 2]
+  expect Meter(12, 8).depths == [0, 3, 3, 2, 3, 3, 1, 3, 3, 2, 3, 3]
+}
+
+test "a time signature has as many beats as it says" {
+  beats = each(1..200)
+  expect Meter(beats, 8).beats() == beats
+}
+
+test "each group begins with a strong beat" {
+  expect Meter.grouped([3, 2, 2], 8).depths == [0, 2, 2, 1, 2, 1, 2]
+  expect Meter.grouped([1, 3], 4).depths == [0, 1, 2, 2]
+  expect Meter.grouped([4], 4).depths == [0, 1, 1, 1]
+  expect Meter.grouped([2, 2], 4) == Meter(4, 4)
+}
+
+test "only the order of the accents matters" {
+  expect Meter.accented([3, 1, 2, 1], 4) == Meter(4, 4)
+  expect Meter.accented([127, 0, 90, 0], 4) == Meter(4, 4)
+  expect Meter.accented([0], 4) == Meter(1, 4)
+}
+
+test "a meter needs a downbeat that's its strongest beat" {
+  expect Meter.grouped([], 4) fails :no_beats
+  expect Meter.accented([], 4) fails :no_beats
+  expect Meter.accented([1, 2], 4) fails :weak_downbeat
+  expect Meter.accented([2, 1, 2], 4) fails :weak_downbeat
+}
