@@ -3,7 +3,12 @@
 pub module
 
 import ./meter
+import ./timing
 
 pub type Meter = meter.Meter
 pub type MeterProblem = meter.MeterProblem
 pub type Positive = meter.Positive
+pub type Fraction = timing.Fraction
+pub type Subdivision = timing.Subdivision
+pub type Ticks = timing.Ticks
+pub type TimingProblem = timing.TimingProblem

@@ -1,0 +1,99 @@
+// Exact time. Everything is counted in ticks, which are chosen small enough that each allowed
+// subdivision comes out even.
+
+import ./meter { Meter, Positive }
+
+// How many equal parts a note may be split into.
+pub type Subdivision = Int where it >= 2
+
+// A part of a whole note, in lowest terms. Fraction(1, 12) is a triplet eighth.
+pub type Fraction { pub readonly numerator: Int, pub readonly denominator: Positive }
+  where numerator >= 0
+
+Fraction is Equal
+
+Fraction is Shown {
+  fn text(self) -> Text {
+    if @denominator == 1 { "{@numerator}" } else { "{@numerator}/{@denominator}" }
+  }
+}
+
+pub fn Fraction.new(numerator: Int, denominator: Positive) -> Fraction {
+  require numerator >= 0
+  claim result.numerator * denominator == numerator * result.denominator
+
+  common = numerator.gcd(denominator)
+  Fraction { numerator: numerator / common, denominator: denominator / common }
+}
+
+pub type TimingProblem = zero_minimum | bar_too_short | too_many_ticks
+
+TimingProblem is Shown {
+  fn text(self) -> Text {
+    match self {
+      :zero_minimum => "the shortest note has to be longer than zero"
+      :bar_too_short => "the whole bar is shorter than the shortest note"
+      :too_many_ticks => "exact timings for this meter and these subdivisions don't fit in 64 bits"
+    }
+  }
+}
+
+// How many ticks there are in a bar, a beat and a whole note. `shortest` is the fewest that a note
+// or a rest may last.
+pub type Ticks {
+  pub readonly per_bar: Positive,
+  pub readonly per_beat: Positive,
+  pub readonly per_whole: Positive,
+  pub readonly shortest: Positive,
+}
+  claim @shortest <= @per_bar
+
+Ticks is Equal
+
+// The ticks don't depend on any random choice, so every ladder of one meter and style shares them.
+internal fn Ticks.new(meter: Meter, subdivisions: [Subdivision], shortest: Fraction) -> Ticks {
+  claim if succeeds {
+    result.per_bar == meter.depths.size * result.per_beat
+      and result.per_whole == meter.unit * result.per_beat
+  }
+
+  claim if succeeds {
+    result.shortest * shortest.denominator >= shortest.numerator * result.per_whole
+  }
+
+  if shortest.numerator == 0 { fail TimingProblem.zero_minimum }
+
+  per_beat = ticks_per_beat(subdivisions, shortest.denominator / shortest.numerator / meter.unit)
+  per_bar = per_beat.checked_mul(meter.beats()) else fail TimingProblem.too_many_ticks
+  per_whole = per_beat.checked_mul(meter.unit) else fail TimingProblem.too_many_ticks
+  if per_whole.mul_div(shortest.numerator, shortest.denominator, :ceiling) is some(fewest)
+      and fewest <= per_bar {
+    return Ticks { per_bar, per_beat, per_whole, shortest: fewest }
+  }
+
+  fail TimingProblem.bar_too_short
+}
+
+// Returns the least common multiple of all the numbers of parts, up to `most_parts`, that a beat
+// can be split into by one subdivision after another.
+fn ticks_per_beat(subdivisions: [Subdivision], most_parts: Int) -> Positive {
+  var ticks: Positive = 1, seen = Set<Positive>(), waiting: List<Positive> = [1]
+  while waiting.pop() is some(parts) {
+    ticks = (ticks / ticks.gcd(parts)).checked_mul(parts) else fail TimingProblem.too_many_ticks
+    for subdivision in subdivisions {
+      if subdivision <= most_parts / parts and not seen.has(parts * subdivision) {
+        seen.add(parts * subdivision)
+        waiting.push(parts * subdivision)
+      }
+    }
+  }
+
+  ticks
+}
+
+// Returns a time or a length in ticks as an exact part of a whole note.
+pub fn Ticks.fraction(self, ticks: Int) -> Fraction {
+  require ticks >= 0
+
+  Fraction(ticks, @per_whole)
+}
