@@ -1,0 +1,110 @@
+// The tree of durations. The bar is split at its strongest beats, each part at its own strongest
+// beats, and each beat by the allowed subdivisions, until no part can be split again.
+
+import random { Rng }
+import ./meter { Meter }
+import ./timing { Subdivision, Ticks }
+
+// A place where a note may begin. Its depth is 0 at the downbeat, and greater where it's weaker.
+pub data Position { tick: Int, depth: Size }
+
+// The tree is kept as the start of each leaf, from left to right. The depths give its shape.
+pub type Tree { pub readonly positions: List<Position>, pub readonly ticks: Ticks }
+  claim @positions.size >= 1 and @positions[0].tick == 0
+  claim is_spaced(@positions, 0, @ticks.per_bar, @ticks.shortest)
+
+// Whether the positions are in order from `first` on, each at least `gap` before the next and
+// `end`.
+pub spec fn is_spaced(positions: [Position], first: Int, end: Int, gap: Int) -> Bool {
+  (every position in positions { first <= position.tick and position.tick + gap <= end })
+    and every later in 0..positions.size {
+      every earlier in 0..later { positions[earlier].tick + gap <= positions[later].tick }
+    }
+}
+
+pub fn Tree.grow(meter: Meter, subdivisions: [Subdivision], ticks: Ticks, edit rng: Rng) -> Tree {
+  claim result.ticks == ticks
+
+  barline = Position { tick: ticks.per_bar, depth: 0 }
+  weakest_beat = meter.deepest()
+  var positions: List<Position> = [Position { tick: 0, depth: 0 }]
+  loop {
+    invariant positions.size >= 1 and positions[0].tick == 0
+    invariant is_spaced(positions, 0, ticks.per_bar, ticks.shortest)
+
+    var finer = List<Position>()
+    for index, start in positions {
+      invariant if index == 0 { finer.is_empty() } else { finer.size >= 1 and finer[0].tick == 0 }
+      invariant is_spaced(finer, 0, (positions.get(index) else barline).tick, ticks.shortest)
+
+      end = positions.get(index + 1) else barline
+      cuts = if end.tick - start.tick > ticks.per_beat {
+        cuts_at_beats(start.tick, end.tick, meter, ticks)
+      } else {
+        subdivide(start, end, weakest_beat, subdivisions, ticks, edit rng)
+      }
+
+      finer.push(start)
+      finer.append(cuts)
+    }
+
+    if finer.size == positions.size { return Tree { positions, ticks } }
+    positions = finer
+  }
+}
+
+// Returns the strongest beats inside a group, or none of them if any part would be too short. To
+// cut at only some would give a note that's held over a beat as strong as the one it started on.
+fn cuts_at_beats(start: Int, end: Int, meter: Meter, ticks: Ticks) -> List<Position> {
+  claim is_spaced(result, start + ticks.shortest, end, ticks.shortest)
+
+  first_inside = start / ticks.per_beat + 1
+  inside = meter.depths[first_inside..end / ticks.per_beat]
+  strongest = inside.min() else panic("a group has at least two beats")
+  var cuts = List<Position>(), previous = start
+  for offset, depth in inside {
+    invariant previous >= start
+    invariant is_spaced(
+      cuts,
+      start + ticks.shortest,
+      min(end, previous + ticks.shortest),
+      ticks.shortest,
+    )
+
+    if depth != strongest { continue }
+    tick = (first_inside + offset) * ticks.per_beat
+    if tick - previous < ticks.shortest or end - tick < ticks.shortest { return [] }
+    cuts.push(Position { tick, depth })
+    previous = tick
+  }
+
+  cuts
+}
+
+// Returns the cuts that split a beat, or a part of one, by any subdivision that fits.
+fn subdivide(
+  start: Position,
+  end: Position,
+  weakest_beat: Size,
+  subdivisions: [Subdivision],
+  ticks: Ticks,
+  edit rng: Rng,
+) -> List<Position> {
+  claim is_spaced(result, start.tick + ticks.shortest, end.tick, ticks.shortest)
+
+  length = end.tick - start.tick
+  fitting = subdivisions.filter(parts => length / parts >= ticks.shortest)
+  if fitting.is_empty() { return [] }
+
+  parts = fitting[rng.below(fitting.size)]
+  step = length / parts
+
+  // At least one end of a part was made by the split above it.
+  depth = max(weakest_beat, max(start.depth, end.depth)) + 1
+  List.filled_by(parts - 1, cut => Position { tick: start.tick + (cut + 1) * step, depth })
+}
+
+// The tick at which a position begins. The one after the last is the barline.
+pub fn Tree.tick(self, index: Size) -> Int {
+  if index == @positions.size { @ticks.per_bar } else { @positions[index].tick }
+}
