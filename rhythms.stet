@@ -2,13 +2,68 @@
 
 pub module
 
+import random { Rng }
 import ./meter
+import ./notes
+import ./order
 import ./timing
+import ./tree { Tree }
 
 pub type Meter = meter.Meter
 pub type MeterProblem = meter.MeterProblem
 pub type Positive = meter.Positive
+pub type Note = notes.Note
+pub type Rhythm = notes.Rhythm
 pub type Fraction = timing.Fraction
 pub type Subdivision = timing.Subdivision
 pub type Ticks = timing.Ticks
 pub type TimingProblem = timing.TimingProblem
+
+pub data Style {
+  // How a beat, or a part of one, may be split. One that's listed twice is twice as likely.
+  subdivisions: List<Subdivision> = [2],
+  // Nothing is shorter than this.
+  shortest: Fraction = Fraction(1, 16),
+}
+
+// Rhythms for one bar, from a single note up to as many as fit. Every random choice has been made,
+// so a rung is the same whenever it's asked for.
+pub type Ladder { tree: Tree, order: List<Size> }
+  claim order.is_order_of(@order, @tree.positions.size)
+
+pub fn grow(meter: Meter, edit rng: Rng, style: Style = Style {}) -> Ladder fails TimingProblem {
+  ticks = timing.Ticks.new(meter, style.subdivisions, style.shortest)
+  tree = Tree.grow(meter, style.subdivisions, ticks, edit rng)
+  Ladder { order: order.strongest_first(tree.positions, edit rng), tree }
+}
+
+// The number of rungs, which is also the number of notes in the densest.
+pub fn Ladder.size(self) -> Positive { @order.size }
+
+// Returns the rhythm that has this many notes, or none if that isn't from 1 to `size()`.
+pub fn Ladder.rung(self, note_count: Int) -> Rhythm? {
+  claim (result is not none) == (1 <= note_count <= @size())
+  claim if result is some(rhythm) {
+    rhythm.notes.size == note_count and rhythm.fills_bar() and rhythm.has_nothing_too_short()
+  }
+
+  if not (1 <= note_count <= @size()) { return none }
+
+  onsets = @onsets(note_count)
+  notes = List.filled_by(onsets.size, index => {
+    start = @tree.tick(onsets[index])
+    Note { start, length: @tree.tick(onsets.get(index + 1) else @size()) - start }
+  })
+
+  Rhythm { notes, ticks: @tree.ticks }
+}
+
+// The positions that have a note on this rung, from left to right.
+fn Ladder.onsets(self, note_count: Positive) -> List<Size> {
+  require note_count <= @order.size
+  claim result.size == note_count and result[0] == 0
+  claim every onset in result { onset < @order.size }
+  claim every index in 1..result.size { result[index - 1] < result[index] }
+
+  @order[..note_count].sorted()
+}

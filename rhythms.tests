@@ -1,0 +1,40 @@
+import random
+
+fn ladder_of(meter: Meter, style: Style = Style {}, seed: Int = 1) -> Ladder {
+  var rng = random.new(seed)
+  grow(meter, edit rng, style)
+}
+
+fn Ladder.shown(self, note_count: Int) -> Text { "{@rung(note_count) else panic("no such rung")}" }
+
+// Every rhythm that this rung has, over many seeds.
+fn variety(meter: Meter, style: Style, note_count: Int) -> List<Text> {
+  shown = List.filled_by(200, seed => ladder_of(meter, style, seed).shown(note_count))
+  Set.of(shown).keys().sorted()
+}
+
+test "strong positions get their notes first" {
+  ladder = ladder_of(Meter(4, 4), seed: each(0..10))
+  expect ladder.size() == 16
+  expect ladder.shown(1) == "1"
+  expect ladder.shown(2) == "1/2 1/2"
+  expect ladder.shown(4) == "1/4 1/4 1/4 1/4"
+  expect ladder.shown(8) == "1/8 1/8 1/8 1/8 1/8 1/8 1/8 1/8"
+  expect ladder_of(Meter.grouped([3, 2, 2], 8)).shown(3) == "3/8 1/4 1/4"
+}
+
+test "equally strong positions come in random order" {
+  expect variety(Meter(4, 4), Style {}, 3) == ["1/2 1/4 1/4", "1/4 1/4 1/2"]
+  expect variety(Meter(3, 4), Style {}, 2) == ["1/2 1/4", "1/4 1/2"]
+}
+
+test "there's no rung below the first or above the last" {
+  ladder = ladder_of(Meter(2, 4))
+  expect ladder.rung(each(Int.min_value(), -1, 0, 9, Int.max_value())) is none
+}
+
+test "a bar that can't be split has one rung" {
+  ladder = ladder_of(Meter(3, 4), Style { shortest: Fraction(1, 2) })
+  expect ladder.size() == 1 and ladder.shown(1) == "3/4"
+  expect ladder_of(Meter(1, 32)) fails :bar_too_short
+}
