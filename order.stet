@@ -1,15 +1,65 @@
 // The order in which a tree's positions get their notes, as the ladder gets denser.
 
 import random { Rng }
+import ./chance { Percent, happens }
 import ./tree { Position }
 
-// Returns the index of every position, strongest first. Equally strong ones are in random order.
-pub fn strongest_first(positions: [Position], edit rng: Rng) -> List<Size> {
+// Positions are taken round by round, and by lot within a round.
+type Turn { round: Int, lot: u64 }
+
+Turn is Ordered
+
+// Returns the index of every position, strongest first apart from ties. A tied position has no note
+// at first, so the note before it is held across, as a dotted quarter is held across beat 2.
+pub fn strongest_first(positions: [Position], ties: Percent, edit rng: Rng) -> List<Size> {
   require positions.size >= 1
   claim is_order_of(result, positions.size)
 
   lots = positions.map(_ => rng.next())
-  downbeat_then_sorted(positions.size, index => (positions[index].depth, lots[index]))
+  tied = choose_ties(positions, ties, edit rng)
+
+  // A tied position comes just after the untied ones that are one level weaker.
+  var turns = List.filled_by(positions.size, index => Turn {
+    round: 2 * positions[index].depth + if tied[index] { 3 } else { 0 },
+    lot: lots[index],
+  })
+
+  // A note that led up to a stronger position with no note on it would be a syncopation, which
+  // nobody has asked for yet. So it waits for that position.
+  for (index, following) in last_stronger(positions, :backward) {
+    turns[index] = max(turns[index], turns[following])
+  }
+
+  downbeat_then_sorted(positions.size, index => (turns[index], positions[index].depth, lots[index]))
+}
+
+// A tie is heard only if a weaker note comes to end it. So the cuts in a part that begins with a
+// tie are never tied themselves, or else tying everything would sound like tying nothing.
+fn choose_ties(positions: [Position], ties: Percent, edit rng: Rng) -> List<Bool> {
+  var tied = List.filled(positions.size, false)
+  for (index, part_start) in last_stronger(positions, :forward) {
+    tied[index] = happens(ties, edit rng) and not tied[part_start]
+  }
+
+  tied
+}
+
+type Direction = forward | backward
+
+// Walks through the bar, and pairs each position with the last stronger one that it passed, if any.
+fn last_stronger(positions: [Position], direction: Direction) -> List<(Size, Size)> {
+  var pairs = List<(Size, Size)>(), passed = List<Size>()
+  for step in 0..positions.size {
+    index = if direction is :forward { step } else { positions.size - 1 - step }
+    while passed.last() is some(last) and positions[last].depth >= positions[index].depth {
+      _ = passed.pop()
+    }
+
+    if passed.last() is some(stronger) { pairs.push((index, stronger)) }
+    passed.push(index)
+  }
+
+  pairs
 }
 
 fn downbeat_then_sorted<Key: Ordered>(size: Size, key: fn(Size) -> Key) -> List<Size> {

@@ -3,12 +3,14 @@
 pub module
 
 import random { Rng }
+import ./chance
 import ./meter
 import ./notes
 import ./order
 import ./timing
 import ./tree { Tree }
 
+pub type Percent = chance.Percent
 pub type Meter = meter.Meter
 pub type MeterProblem = meter.MeterProblem
 pub type Positive = meter.Positive
@@ -24,6 +26,8 @@ pub data Style {
   subdivisions: List<Subdivision> = [2],
   // Nothing is shorter than this.
   shortest: Fraction = Fraction(1, 16),
+  // The chance that a split is tied over at first, which makes dotted and uneven rhythms.
+  ties: Percent = 25,
 }
 
 // Rhythms for one bar, from a single note up to as many as fit. Every random choice has been made,
@@ -34,7 +38,7 @@ pub type Ladder { tree: Tree, order: List<Size> }
 pub fn grow(meter: Meter, edit rng: Rng, style: Style = Style {}) -> Ladder fails TimingProblem {
   ticks = timing.Ticks.new(meter, style.subdivisions, style.shortest)
   tree = Tree.grow(meter, style.subdivisions, ticks, edit rng)
-  Ladder { order: order.strongest_first(tree.positions, edit rng), tree }
+  Ladder { order: order.strongest_first(tree.positions, style.ties, edit rng), tree }
 }
 
 // The number of rungs, which is also the number of notes in the densest.

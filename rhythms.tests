@@ -1,6 +1,8 @@
 import random
 
-fn ladder_of(meter: Meter, style: Style = Style {}, seed: Int = 1) -> Ladder {
+fn plain() -> Style { Style { ties: 0 } }
+
+fn ladder_of(meter: Meter, style: Style = plain(), seed: Int = 1) -> Ladder {
   var rng = random.new(seed)
   grow(meter, edit rng, style)
 }
@@ -24,8 +26,8 @@ test "strong positions get their notes first" {
 }
 
 test "equally strong positions come in random order" {
-  expect variety(Meter(4, 4), Style {}, 3) == ["1/2 1/4 1/4", "1/4 1/4 1/2"]
-  expect variety(Meter(3, 4), Style {}, 2) == ["1/2 1/4", "1/4 1/2"]
+  expect variety(Meter(4, 4), plain(), 3) == ["1/2 1/4 1/4", "1/4 1/4 1/2"]
+  expect variety(Meter(3, 4), plain(), 2) == ["1/2 1/4", "1/4 1/2"]
 }
 
 test "there's no rung below the first or above the last" {
@@ -37,4 +39,17 @@ test "a bar that can't be split has one rung" {
   ladder = ladder_of(Meter(3, 4), Style { shortest: Fraction(1, 2) })
   expect ladder.size() == 1 and ladder.shown(1) == "3/4"
   expect ladder_of(Meter(1, 32)) fails :bar_too_short
+}
+
+test "a tie holds a note across a stronger position" {
+  tied = Style { ..plain(), ties: 100, shortest: Fraction(1, 8) }
+  expect variety(Meter(4, 4), tied, 2) == ["3/4 1/4"]
+  expect variety(Meter(4, 4), tied, 3) == ["1/2 1/4 1/4"]
+  expect variety(Meter(2, 4), tied, 2) == ["3/8 1/8"]
+}
+
+test "a tie never leaves a weak note hanging over a strong beat" {
+  style = Style { ..plain(), ties: 50, shortest: Fraction(1, 4) }
+  expect variety(Meter(4, 4), style, 2) == ["1/2 1/2", "3/4 1/4"]
+  expect variety(Meter(4, 4), style, 3) == ["1/2 1/4 1/4", "1/4 1/4 1/2"]
 }
