@@ -28,17 +28,24 @@ pub data Style {
   shortest: Fraction = Fraction(1, 16),
   // The chance that a split is tied over at first, which makes dotted and uneven rhythms.
   ties: Percent = 25,
+  // The chance that a note stops early and leaves a rest, where there's room for one.
+  rests: Percent = 15,
 }
 
 // Rhythms for one bar, from a single note up to as many as fit. Every random choice has been made,
 // so a rung is the same whenever it's asked for.
-pub type Ladder { tree: Tree, order: List<Size> }
+pub type Ladder { tree: Tree, order: List<Size>, stops_early: List<Bool> }
   claim order.is_order_of(@order, @tree.positions.size)
+  claim @stops_early.size == @tree.positions.size
 
 pub fn grow(meter: Meter, edit rng: Rng, style: Style = Style {}) -> Ladder fails TimingProblem {
   ticks = timing.Ticks.new(meter, style.subdivisions, style.shortest)
   tree = Tree.grow(meter, style.subdivisions, ticks, edit rng)
-  Ladder { order: order.strongest_first(tree.positions, style.ties, edit rng), tree }
+  Ladder {
+    order: order.strongest_first(tree.positions, style.ties, edit rng),
+    stops_early: tree.positions.map(_ => chance.happens(style.rests, edit rng)),
+    tree,
+  }
 }
 
 // The number of rungs, which is also the number of notes in the densest.
@@ -54,12 +61,22 @@ pub fn Ladder.rung(self, note_count: Int) -> Rhythm? {
   if not (1 <= note_count <= @size()) { return none }
 
   onsets = @onsets(note_count)
-  notes = List.filled_by(onsets.size, index => {
-    start = @tree.tick(onsets[index])
-    Note { start, length: @tree.tick(onsets.get(index + 1) else @size()) - start }
-  })
-
+  notes =
+    List.filled_by(onsets.size, index => @note(onsets[index], onsets.get(index + 1) else @size()))
   Rhythm { notes, ticks: @tree.ticks }
+}
+
+// The note at position `at`, when the one after it is at `next`. If it stops early, it does so at
+// the strongest position in between.
+fn Ladder.note(self, at: Size, next: Size) -> Note {
+  require at < next <= @size()
+
+  stop = if @stops_early[at] { @tree.strongest(at + 1, next) else next } else { next }
+  Note {
+    start: @tree.tick(at),
+    length: @tree.tick(stop) - @tree.tick(at),
+    rest: @tree.tick(next) - @tree.tick(stop),
+  }
 }
 
 // The positions that have a note on this rung, from left to right.

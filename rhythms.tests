@@ -1,6 +1,6 @@
 import random
 
-fn plain() -> Style { Style { ties: 0 } }
+fn plain() -> Style { Style { ties: 0, rests: 0 } }
 
 fn ladder_of(meter: Meter, style: Style = plain(), seed: Int = 1) -> Ladder {
   var rng = random.new(seed)
@@ -52,4 +52,17 @@ test "a tie never leaves a weak note hanging over a strong beat" {
   style = Style { ..plain(), ties: 50, shortest: Fraction(1, 4) }
   expect variety(Meter(4, 4), style, 2) == ["1/2 1/2", "3/4 1/4"]
   expect variety(Meter(4, 4), style, 3) == ["1/2 1/4 1/4", "1/4 1/4 1/2"]
+}
+
+test "a note that stops early does so on the strongest position that it covers" {
+  detached = Style { ..plain(), rests: 100, shortest: Fraction(1, 8) }
+  expect variety(Meter(2, 4), detached, 1) == ["1/4 (1/4)"]
+  expect variety(Meter(2, 4), detached, 2) == ["1/8 (1/8) 1/8 (1/8)"]
+  expect variety(Meter(3, 4), detached, 1) == ["1/2 (1/4)"]
+  expect variety(Meter(2, 4), Style { ..detached, ties: 100 }, 2) == ["1/4 (1/8) 1/8"]
+}
+
+test "the shortest notes have no room for a rest" {
+  detached = Style { ..plain(), rests: 100, shortest: Fraction(1, 8) }
+  expect variety(Meter(2, 4), detached, 4) == ["1/8 1/8 1/8 1/8"]
 }

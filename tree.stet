@@ -108,3 +108,19 @@ fn subdivide(
 pub fn Tree.tick(self, index: Size) -> Int {
   if index == @positions.size { @ticks.per_bar } else { @positions[index].tick }
 }
+
+// Returns the strongest position in `from..to`, or the last such if there are several.
+pub fn Tree.strongest(self, from: Size, to: Size) -> Size? {
+  require to <= @positions.size
+  claim (result is none) == (from >= to)
+  claim if result is some(found) { from <= found < to }
+
+  if from >= to { return none }
+
+  var best = from
+  for index in from + 1..to {
+    if @positions[index].depth <= @positions[best].depth { best = index }
+  }
+
+  best
+}
