@@ -2,18 +2,28 @@
 
 import ./timing { Ticks }
 
-// Times are in ticks, and `start` counts from the beginning of the bar. The note sounds for
-// `length`, and is followed by a silence of `rest`, which is 0 if it lasts until the next note.
-pub data Note { start: Int, length: Int, rest: Int }
+// Times are in ticks.
+pub data Note {
+  // When the note is struck, from the beginning of the bar.
+  start: Int,
+  // How long it sounds.
+  length: Int,
+  // The silence that follows it, or 0 if it lasts until the next note.
+  rest: Int,
+  // How far syncopation has moved it ahead of its place, or 0 if it hasn't.
+  early: Int,
+}
 
 pub data Rhythm { notes: List<Note>, ticks: Ticks }
 
-// Prints each length as a part of a whole note, with rests in brackets: "1/4 1/8 (1/8) 1/2".
+// Prints each length as a part of a whole note, as in "1/4 1/8 <3/8 (1/4)". A rest is in brackets,
+// and < marks a note that comes early.
 Rhythm is Shown {
   fn text(self) -> Text {
     var words = List<Text>()
     for note in @notes {
-      words.push("{@ticks.fraction(note.length)}")
+      mark = if note.early > 0 { "<" } else { "" }
+      words.push("{mark}{@ticks.fraction(note.length)}")
       if note.rest > 0 { words.push("({@ticks.fraction(note.rest)})") }
     }
 
@@ -35,5 +45,12 @@ pub spec fn Rhythm.fills_bar(self) -> Bool {
 pub spec fn Rhythm.has_nothing_too_short(self) -> Bool {
   every note in @notes {
     note.length >= @ticks.shortest and (note.rest == 0 or note.rest >= @ticks.shortest)
+  }
+}
+
+// A note only moves earlier, and stays after both where the one before it is and where that was.
+pub spec fn Rhythm.keeps_notes_apart(self) -> Bool {
+  (every note in @notes { note.early >= 0 }) and every index in 1..@notes.size {
+    @notes[index - 1].start + @notes[index - 1].early < @notes[index].start
   }
 }

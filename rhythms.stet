@@ -7,6 +7,7 @@ import ./chance
 import ./meter
 import ./notes
 import ./order
+import ./syncopation { Push, anticipate, choose_pushes }
 import ./timing
 import ./tree { Tree }
 
@@ -28,22 +29,23 @@ pub data Style {
   shortest: Fraction = Fraction(1, 16),
   // The chance that a split is tied over at first, which makes dotted and uneven rhythms.
   ties: Percent = 25,
-  // The chance that a note stops early and leaves a rest, where there's room for one.
+  // The chance that a note is detached and leaves a rest, where there's room for one.
   rests: Percent = 15,
 }
 
 // Rhythms for one bar, from a single note up to as many as fit. Every random choice has been made,
 // so a rung is the same whenever it's asked for.
-pub type Ladder { tree: Tree, order: List<Size>, stops_early: List<Bool> }
+pub type Ladder { tree: Tree, order: List<Size>, is_detached: List<Bool>, pushes: List<Push> }
   claim order.is_order_of(@order, @tree.positions.size)
-  claim @stops_early.size == @tree.positions.size
+  claim @is_detached.size == @order.size and @pushes.size == @order.size
 
 pub fn grow(meter: Meter, edit rng: Rng, style: Style = Style {}) -> Ladder fails TimingProblem {
   ticks = timing.Ticks.new(meter, style.subdivisions, style.shortest)
   tree = Tree.grow(meter, style.subdivisions, ticks, edit rng)
   Ladder {
     order: order.strongest_first(tree.positions, style.ties, edit rng),
-    stops_early: tree.positions.map(_ => chance.happens(style.rests, edit rng)),
+    is_detached: tree.positions.map(_ => chance.happens(style.rests, edit rng)),
+    pushes: choose_pushes(tree, edit rng),
     tree,
   }
 }
@@ -52,30 +54,38 @@ pub fn grow(meter: Meter, edit rng: Rng, style: Style = Style {}) -> Ladder fail
 pub fn Ladder.size(self) -> Positive { @order.size }
 
 // Returns the rhythm that has this many notes, or none if that isn't from 1 to `size()`.
-pub fn Ladder.rung(self, note_count: Int) -> Rhythm? {
+// `syncopation` is the share of its notes that come early, out of those that have room to.
+pub fn Ladder.rung(self, note_count: Int, syncopation: Percent = 0) -> Rhythm? {
   claim (result is not none) == (1 <= note_count <= @size())
   claim if result is some(rhythm) {
-    rhythm.notes.size == note_count and rhythm.fills_bar() and rhythm.has_nothing_too_short()
+    rhythm.notes.size == note_count
+      and rhythm.fills_bar()
+      and rhythm.has_nothing_too_short()
+      and rhythm.keeps_notes_apart()
   }
 
   if not (1 <= note_count <= @size()) { return none }
 
-  onsets = @onsets(note_count)
-  notes =
-    List.filled_by(onsets.size, index => @note(onsets[index], onsets.get(index + 1) else @size()))
+  homes = @onsets(note_count)
+  starts = anticipate(@tree, @pushes, homes, syncopation)
+  notes = List.filled_by(note_count, index => {
+    @note(homes[index], starts[index], starts.get(index + 1) else @size())
+  })
+
   Rhythm { notes, ticks: @tree.ticks }
 }
 
-// The note at position `at`, when the one after it is at `next`. If it stops early, it does so at
-// the strongest position in between.
-fn Ladder.note(self, at: Size, next: Size) -> Note {
-  require at < next <= @size()
+// The note that belongs at position `home` and is struck at `start`, when the one after it is
+// struck at `next`. If it's detached, it stops at the strongest position in between.
+fn Ladder.note(self, home: Size, start: Size, next: Size) -> Note {
+  require start <= home < next <= @size()
 
-  stop = if @stops_early[at] { @tree.strongest(at + 1, next) else next } else { next }
+  stop = if @is_detached[home] { @tree.strongest(start + 1, next) else next } else { next }
   Note {
-    start: @tree.tick(at),
-    length: @tree.tick(stop) - @tree.tick(at),
+    start: @tree.tick(start),
+    length: @tree.tick(stop) - @tree.tick(start),
     rest: @tree.tick(next) - @tree.tick(stop),
+    early: @tree.tick(home) - @tree.tick(start),
   }
 }
 

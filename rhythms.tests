@@ -7,11 +7,13 @@ fn ladder_of(meter: Meter, style: Style = plain(), seed: Int = 1) -> Ladder {
   grow(meter, edit rng, style)
 }
 
-fn Ladder.shown(self, note_count: Int) -> Text { "{@rung(note_count) else panic("no such rung")}" }
+fn Ladder.shown(self, note_count: Int, syncopation: Percent = 0) -> Text {
+  "{@rung(note_count, syncopation) else panic("no such rung")}"
+}
 
 // Every rhythm that this rung has, over many seeds.
-fn variety(meter: Meter, style: Style, note_count: Int) -> List<Text> {
-  shown = List.filled_by(200, seed => ladder_of(meter, style, seed).shown(note_count))
+fn variety(meter: Meter, style: Style, note_count: Int, syncopation: Percent = 0) -> List<Text> {
+  shown = List.filled_by(200, seed => ladder_of(meter, style, seed).shown(note_count, syncopation))
   Set.of(shown).keys().sorted()
 }
 
@@ -65,4 +67,34 @@ test "a note that stops early does so on the strongest position that it covers" 
 test "the shortest notes have no room for a rest" {
   detached = Style { ..plain(), rests: 100, shortest: Fraction(1, 8) }
   expect variety(Meter(2, 4), detached, 4) == ["1/8 1/8 1/8 1/8"]
+}
+
+test "a note is anticipated by one or two levels, and held across its place" {
+  expect variety(Meter(4, 4), plain(), 2, syncopation: 100) == ["1/4 <3/4", "3/8 <5/8"]
+  expect variety(Meter(2, 4), plain(), 2, syncopation: 100) == ["1/8 <3/8", "3/16 <5/16"]
+
+  triplets = Style { ..plain(), subdivisions: [3] }
+  expect variety(Meter(2, 4), triplets, 2, syncopation: 100) == ["1/6 <1/3"]
+}
+
+test "a detached note that's anticipated leaves a rest in its place" {
+  detached = Style { ..plain(), rests: 100, shortest: Fraction(1, 8) }
+  expect variety(Meter(2, 4), detached, 2, syncopation: 100) == ["1/8 <1/8 (1/4)"]
+}
+
+test "a note isn't shifted to a beat as strong as its own" {
+  beats_only = Style { ..plain(), subdivisions: [] }
+  expect variety(Meter(3, 4), beats_only, 2, syncopation: 100) == ["1/2 1/4", "1/4 1/2"]
+}
+
+test "a note with no room ahead of it stays where it is" {
+  eighths = Style { ..plain(), shortest: Fraction(1, 8) }
+  expect variety(Meter(2, 4), eighths, 3, syncopation: 100) == ["1/8 1/8 1/4", "1/8 <1/4 1/8"]
+  expect variety(Meter(2, 4), eighths, 4, syncopation: 100) == ["1/8 1/8 1/8 1/8"]
+}
+
+test "the amount is a share of the notes that can move, rounded up" {
+  ladder = ladder_of(Meter(5, 4), seed: each(0..5))
+  (amount, shifted) = each((0, 0), (1, 1), (25, 1), (26, 2), (50, 2), (75, 3), (76, 4), (100, 4))
+  expect ladder.shown(5, amount).count("<") == shifted
 }
