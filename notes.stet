@@ -14,7 +14,8 @@ pub data Note {
   early: Int,
 }
 
-pub data Rhythm { notes: List<Note>, ticks: Ticks }
+// The difficulty is higher for more notes, finer subdivisions, rests and syncopation.
+pub data Rhythm { notes: List<Note>, ticks: Ticks, difficulty: Int }
 
 // Prints each length as a part of a whole note, as in "1/4 1/8 <3/8 (1/4)". A rest is in brackets,
 // and < marks a note that comes early.

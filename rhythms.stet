@@ -4,6 +4,7 @@ pub module
 
 import random { Rng }
 import ./chance
+import ./difficulty { points }
 import ./meter
 import ./notes
 import ./order
@@ -72,7 +73,16 @@ pub fn Ladder.rung(self, note_count: Int, syncopation: Percent = 0) -> Rhythm? {
     @note(homes[index], starts[index], starts.get(index + 1) else @size())
   })
 
-  Rhythm { notes, ticks: @tree.ticks }
+  var difficulty = 0
+  for index, note in notes {
+    difficulty += points(
+      @tree.positions[homes[index]],
+      @tree.positions[starts[index]],
+      note.rest > 0,
+    )
+  }
+
+  Rhythm { notes, ticks: @tree.ticks, difficulty }
 }
 
 // The note that belongs at position `home` and is struck at `start`, when the one after it is

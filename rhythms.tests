@@ -98,3 +98,30 @@ test "the amount is a share of the notes that can move, rounded up" {
   (amount, shifted) = each((0, 0), (1, 1), (25, 1), (26, 2), (50, 2), (75, 3), (76, 4), (100, 4))
   expect ladder.shown(5, amount).count("<") == shifted
 }
+
+// The difficulty of the first rhythm like this that any seed gives.
+fn difficulty_of(shown: Str, style: Style, syncopation: Percent = 0) -> Int {
+  for seed in 0..200 {
+    ladder = ladder_of(Meter(2, 4), style, seed)
+    for note_count in 1..=ladder.size() {
+      if ladder.rung(note_count, syncopation) is some(rhythm) and "{rhythm}" == shown {
+        return rhythm.difficulty
+      }
+    }
+  }
+
+  panic("no seed gives that rhythm")
+}
+
+test "notes, subdivisions, rests and syncopation each add to the difficulty" {
+  mixed = Style { subdivisions: [2, 3] }
+  expect difficulty_of("1/2", mixed) == 2
+  expect difficulty_of("1/4 1/4", mixed) == 4
+  expect difficulty_of("1/4 1/8 (1/8)", mixed) == 5
+  expect difficulty_of("3/8 1/8", mixed) == 5
+  expect difficulty_of("1/4 1/8 1/8", mixed) == 7
+  expect difficulty_of("1/4 3/16 1/16", mixed) == 8
+  expect difficulty_of("1/4 1/12 1/12 1/12", mixed) == 12
+  expect difficulty_of("1/8 <3/8", mixed, syncopation: 100) == 8
+  expect difficulty_of("3/16 <5/16", mixed, syncopation: 100) == 12
+}

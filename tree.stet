@@ -5,8 +5,14 @@ import random { Rng }
 import ./meter { Meter }
 import ./timing { Subdivision, Ticks }
 
-// A place where a note may begin. Its depth is 0 at the downbeat, and greater where it's weaker.
-pub data Position { tick: Int, depth: Size }
+// A place where a note may begin.
+pub data Position {
+  tick: Int,
+  // This is 0 at the downbeat, and greater at weaker positions.
+  depth: Size,
+  // How hard it is to find from the beat. Each split into n parts on the way adds n - 1.
+  effort: Size = 0,
+}
 
 // The tree is kept as the start of each leaf, from left to right. The depths give its shape.
 pub type Tree { pub readonly positions: List<Position>, pub readonly ticks: Ticks }
@@ -101,7 +107,8 @@ fn subdivide(
 
   // At least one end of a part was made by the split above it.
   depth = max(weakest_beat, max(start.depth, end.depth)) + 1
-  List.filled_by(parts - 1, cut => Position { tick: start.tick + (cut + 1) * step, depth })
+  effort = max(start.effort, end.effort) + parts - 1
+  List.filled_by(parts - 1, cut => Position { tick: start.tick + (cut + 1) * step, depth, effort })
 }
 
 // The tick at which a position begins. The one after the last is the barline.
