@@ -85,6 +85,25 @@ pub fn Ladder.rung(self, note_count: Int, syncopation: Percent = 0) -> Rhythm? {
   Rhythm { notes, ticks: @tree.ticks, difficulty }
 }
 
+// Returns the rungs from the sparsest to the densest. If there are more than `at_most`, it picks
+// that many at even steps.
+pub fn Ladder.rungs(
+  self,
+  syncopation: Percent = 0,
+  at_most: Positive = Int.max_value(),
+) -> List<Rhythm> {
+  claim result.size == min(at_most, @size())
+  claim every rhythm in result {
+    rhythm.fills_bar() and rhythm.has_nothing_too_short() and rhythm.keeps_notes_apart()
+  }
+
+  count = min(at_most, @size())
+  List.filled_by(count, step => {
+    added = (@size() - 1).mul_div(step, max(count - 1, 1), :floor) else never
+    @rung(1 + added, syncopation) else panic("every step is on the ladder")
+  })
+}
+
 // The note that belongs at position `home` and is struck at `start`, when the one after it is
 // struck at `next`. If it's detached, it stops at the strongest position in between.
 fn Ladder.note(self, home: Size, start: Size, next: Size) -> Note {

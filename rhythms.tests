@@ -125,3 +125,15 @@ test "notes, subdivisions, rests and syncopation each add to the difficulty" {
   expect difficulty_of("1/8 <3/8", mixed, syncopation: 100) == 8
   expect difficulty_of("3/16 <5/16", mixed, syncopation: 100) == 12
 }
+
+fn note_counts(rhythms: [Rhythm]) -> List<Int> { rhythms.map(rhythm => rhythm.notes.size) }
+
+test "a shorter ladder takes even steps from the first rung to the last" {
+  ladder = ladder_of(Meter(2, 4))
+  expect note_counts(ladder.rungs()) == [1, 2, 3, 4, 5, 6, 7, 8]
+  expect note_counts(ladder.rungs(at_most: 9)) == [1, 2, 3, 4, 5, 6, 7, 8]
+  expect note_counts(ladder.rungs(at_most: 4)) == [1, 3, 5, 8]
+  expect note_counts(ladder.rungs(at_most: 2)) == [1, 8]
+  expect note_counts(ladder.rungs(at_most: 1)) == [1]
+  expect ladder.rung(3, syncopation: 60) == ladder.rungs(syncopation: 60, at_most: 4)[1]
+}

@@ -97,3 +97,11 @@ pub fn Ticks.fraction(self, ticks: Int) -> Fraction {
 
   Fraction(ticks, @per_whole)
 }
+
+// Converts a time in the bar to the nearest of your own units, such as samples or MIDI ticks, given
+// how many of those a bar has. To get a length that doesn't drift, convert both ends and subtract.
+pub fn Ticks.rescale(self, tick: Int, units_per_bar: Positive) -> Int {
+  require 0 <= tick <= @per_bar
+
+  units_per_bar.mul_div(tick, @per_bar, :half_even) else never
+}

@@ -37,3 +37,9 @@ test "ticks that don't fit in an Int are refused" {
   expect Ticks(Meter(4, 1), [2], tiny) fails :too_many_ticks
   expect Ticks(Meter(1, 4), [2, 3, 5, 7, 11, 13], Fraction(1, 32768)) fails :too_many_ticks
 }
+
+test "a time is rescaled to the nearest unit, and the barline exactly" {
+  ticks = Ticks(Meter(1, 4), [3], Fraction(1, 12))
+  expect [0, 1, 2, 3].map(tick => ticks.rescale(tick, 1000)) == [0, 333, 667, 1000]
+  expect ticks.rescale(3, Int.max_value()) == Int.max_value()
+}
