@@ -1,0 +1,189 @@
+// Tries the rules in NOTES.md on random meters and styles, through the calls that a user has.
+
+import random { Rng }
+import rhythms { Fraction, Ladder, Meter, Positive, Rhythm, Style, Subdivision }
+
+type Trial { meter: Meter, style: Style, ladder: Ladder }
+
+const trials = 300
+
+fn any_meter(edit rng: Rng) -> Meter {
+  unit = [2, 3, 4, 8, 16][rng.below(5)]
+  match rng.below(3) {
+    0 => Meter(rng.between(2, 12), unit)
+    1 => Meter.grouped(List.filled_by(rng.between(2, 3), _ => Positive(rng.between(1, 4))), unit)
+    else => {
+      var accents = List.filled_by(rng.between(2, 8), _ => u8(rng.below(4)))
+      accents[0] = 4
+      Meter.accented(accents, unit)
+    }
+  }
+}
+
+// The shortest note is from two beats down to a twelfth of one.
+fn any_style(meter: Meter, edit rng: Rng) -> Style {
+  Style {
+    subdivisions: List.filled_by(
+      rng.below(4),
+      _ => Subdivision([2, 2, 3, 3, 4, 5, 7][rng.below(7)]),
+    ),
+    shortest: Fraction(2, rng.between(1, 24) * meter.unit),
+    ties: [0, 25, 60, 100][rng.below(4)],
+    rests: [0, 25, 60, 100][rng.below(4)],
+  }
+}
+
+fn trial_for(seed: Int) -> Trial {
+  var rng = random.new(seed)
+  meter = any_meter(edit rng)
+  style = any_style(meter, edit rng)
+  Trial { ladder: rhythms.grow(meter, edit rng, style), meter, style }
+}
+
+fn onsets(rhythm: Rhythm) -> List<Int> { rhythm.notes.map(note => note.start) }
+
+fn is_shorter(a: Fraction, b: Fraction) -> Bool {
+  a.numerator * b.denominator < b.numerator * a.denominator
+}
+
+test "notes and rests fill one bar, and none is too short" {
+  Trial { meter, style, ladder } = trial_for(each(0..trials))
+  for rhythm in ladder.rungs(syncopation: each(0, 50, 100)) {
+    var now = 0
+    for note in rhythm.notes {
+      expect note.start == now
+      expect not is_shorter(rhythm.ticks.fraction(note.length), style.shortest)
+      expect note.rest == 0 or not is_shorter(rhythm.ticks.fraction(note.rest), style.shortest)
+      expect note.rest == 0 or style.rests > 0
+      now += note.length + note.rest
+    }
+
+    expect rhythm.ticks.fraction(now) == Fraction(meter.beats(), meter.unit)
+  }
+}
+
+test "before syncopation, each rung keeps the onsets of the last, adds one and is harder" {
+  rungs = trial_for(each(0..trials)).ladder.rungs()
+  for index in 1..rungs.size {
+    sparser = rungs[index - 1]
+    denser = rungs[index]
+    expect Set.of(onsets(denser)).has_all(Set.of(onsets(sparser)))
+    expect denser.notes.size == sparser.notes.size + 1
+    expect denser.difficulty > sparser.difficulty
+  }
+}
+
+test "more syncopation shifts more notes, is harder, and never crosses or loses a note" {
+  ladder = trial_for(each(0..trials)).ladder
+  versions = [0, 1, 30, 70, 100].map(amount => ladder.rungs(syncopation: amount))
+  for rung, straight in versions[0] {
+    expect straight.notes.all(note => note.early == 0)
+    for amount in 1..versions.size {
+      less = versions[amount - 1][rung]
+      more = versions[amount][rung]
+      expect more.notes.map(note => note.start + note.early) == onsets(straight)
+      for index, note in more.notes {
+        expect note.early >= 0 and (index == 0 or note.start > straight.notes[index - 1].start)
+        expect less.notes[index].early == 0 or less.notes[index].early == note.early
+      }
+
+      expect more == less or more.difficulty > less.difficulty
+    }
+  }
+}
+
+// How weak a tick is, if every beat is split into `parts` again and again.
+fn weakness(tick: Int, meter: Meter, per_beat: Int, parts: Int) -> Int {
+  if tick % per_beat == 0 { return meter.depths[tick / per_beat] }
+
+  var level = meter.beats(), step = per_beat
+  while tick % step != 0 {
+    step /= parts
+    level += 1
+  }
+
+  level
+}
+
+test "a note is syncopated exactly if it was shifted" {
+  var rng = random.new(each(0..trials))
+  meter = any_meter(edit rng)
+  parts: Subdivision = rng.between(2, 3)
+  style = Style { ..any_style(meter, edit rng), subdivisions: [parts] }
+  for rhythm in rhythms.grow(meter, edit rng, style).rungs(syncopation: each(0, 60)) {
+    levels = List.filled_by(
+      rhythm.ticks.per_bar,
+      tick => weakness(tick, meter, rhythm.ticks.per_beat, parts),
+    )
+    for note in rhythm.notes {
+      passed_over = levels[note.start..note.start + note.length + note.rest]
+      expect passed_over.any(level => level < levels[note.start]) == (note.early > 0)
+    }
+  }
+}
+
+test "without ties, no position gets a note while a stronger one has none" {
+  var rng = random.new(each(0..trials))
+  meter = any_meter(edit rng)
+  parts: Subdivision = rng.between(2, 3)
+  style = Style { subdivisions: [parts], shortest: Fraction(1, 9 * meter.unit), ties: 0 }
+  for rhythm in rhythms.grow(meter, edit rng, style).rungs() {
+    levels = List.filled_by(
+      rhythm.ticks.per_bar,
+      tick => weakness(tick, meter, rhythm.ticks.per_beat, parts),
+    )
+    expect onsets(rhythm).map(tick => levels[tick]).sorted() == levels.sorted()[..rhythm.notes.size]
+  }
+}
+
+// Whether the onsets in `start..end` come from splitting it evenly, as far as the style allows.
+fn is_fully_split(rhythm: Rhythm, style: Style, start: Int, end: Int) -> Bool {
+  length = end - start
+  if not onsets(rhythm).has(start) { return false }
+  if not onsets(rhythm).any(tick => start < tick < end) {
+    return style.subdivisions.all(
+      parts => is_shorter(Fraction(length, parts * rhythm.ticks.per_whole), style.shortest)
+    )
+  }
+
+  style.subdivisions.any(parts => {
+    step = length / parts
+    length % parts == 0
+      and List
+        .filled_by(parts, part => start + part * step)
+        .all(from => is_fully_split(rhythm, style, from, from + step))
+  })
+}
+
+test "every note starts and stops on an allowed subdivision" {
+  Trial { meter, style, ladder } = trial_for(each(0..trials))
+  densest = ladder.rung(ladder.size()) else panic("a ladder has a last rung")
+  per_beat = densest.ticks.per_beat
+  if is_shorter(Fraction(1, meter.unit), style.shortest) {
+    expect onsets(densest).all(tick => tick % per_beat == 0)
+  } else {
+    for beat in 0..meter.beats() {
+      expect is_fully_split(densest, style, beat * per_beat, (beat + 1) * per_beat)
+    }
+  }
+
+  grid = Set.of(onsets(densest) + [densest.ticks.per_bar])
+  for rhythm in ladder.rungs(syncopation: 50) {
+    expect rhythm.notes.all(note => grid.has(note.start) and grid.has(note.start + note.length))
+  }
+}
+
+test "the same random numbers give the same ladder" {
+  seed = each(0..50)
+  expect trial_for(seed).ladder.rungs(50) == trial_for(seed).ladder.rungs(50)
+}
+
+test "rests don't change where the notes start" {
+  var rng = random.new(each(0..50))
+  meter = any_meter(edit rng)
+  style = any_style(meter, edit rng)
+  var same_rng = copy rng
+  legato = rhythms.grow(meter, edit rng, Style { ..style, rests: 0 })
+  detached = rhythms.grow(meter, edit same_rng, Style { ..style, rests: 100 })
+  expect legato.rungs(50).map(onsets) == detached.rungs(50).map(onsets)
+}
