@@ -65,6 +65,22 @@ pub fn Ladder.rung(self, note_count: Int, syncopation: Percent = 0) -> Rhythm? {
       and rhythm.keeps_notes_apart()
   }
 
+  claim if result is some(rhythm) {
+    rhythm.ticks == @tree.ticks and every index, note in rhythm.notes {
+      @belongs_at(note, @onsets(note_count)[index]) and (syncopation > 0 or note.early == 0)
+    }
+  }
+
+  // The notes belong at the first positions in the order, and at no others.
+  claim if result is some(rhythm) {
+    (every note in rhythm.notes {
+      any home in @order[..note_count] { @belongs_at(note, home) }
+    })
+      and every home in @order[..note_count] {
+        any note in rhythm.notes { @belongs_at(note, home) }
+      }
+  }
+
   if not (1 <= note_count <= @size()) { return none }
 
   homes = @onsets(note_count)
@@ -93,9 +109,7 @@ pub fn Ladder.rungs(
   at_most: Positive = Int.max_value(),
 ) -> List<Rhythm> {
   claim result.size == min(at_most, @size())
-  claim every rhythm in result {
-    rhythm.fills_bar() and rhythm.has_nothing_too_short() and rhythm.keeps_notes_apart()
-  }
+  claim every rhythm in result { @rung(rhythm.notes.size, syncopation) == some(rhythm) }
 
   count = min(at_most, @size())
   List.filled_by(count, step => {
@@ -122,8 +136,13 @@ fn Ladder.note(self, home: Size, start: Size, next: Size) -> Note {
 fn Ladder.onsets(self, note_count: Positive) -> List<Size> {
   require note_count <= @order.size
   claim result.size == note_count and result[0] == 0
+  claim is_permutation(result, @order[..note_count])
   claim every onset in result { onset < @order.size }
   claim every index in 1..result.size { result[index - 1] < result[index] }
 
   @order[..note_count].sorted()
+}
+
+spec fn Ladder.belongs_at(self, note: Note, home: Size) -> Bool {
+  home < @tree.positions.size and note.start + note.early == @tree.positions[home].tick
 }

@@ -1,0 +1,67 @@
+// The rules of NOTES.md that are proved, stated for the calls that a user makes. Nothing imports
+// this file.
+
+import random { Rng }
+import ./rhythms { Ladder, Meter, Note, Percent, Rhythm, Style }
+
+// Rules 1 and 2, measured against the meter and the minimum that the user gave.
+pub fn any_rung(
+  meter: Meter,
+  style: Style,
+  edit rng: Rng,
+  note_count: Int,
+  syncopation: Percent,
+) -> Rhythm? {
+  claim if succeeds and result is some(rhythm) {
+    total_time(rhythm.notes) * meter.unit == meter.depths.size * rhythm.ticks.per_whole
+  }
+
+  claim if succeeds and result is some(rhythm) {
+    every note in rhythm.notes {
+      is_long_enough(note.length, rhythm, style)
+        and (note.rest == 0 or is_long_enough(note.rest, rhythm, style))
+    }
+  }
+
+  rhythm = try rhythms.grow(meter, edit rng, style).rung(note_count, syncopation)
+  proof time_adds_up(rhythm, rhythm.notes.size)
+  rhythm
+}
+
+spec fn total_time(notes: [Note]) -> Int { notes.sum(note => note.length + note.rest) }
+
+spec fn is_long_enough(ticks: Int, rhythm: Rhythm, style: Style) -> Bool {
+  ticks * style.shortest.denominator >= style.shortest.numerator * rhythm.ticks.per_whole
+}
+
+proof fn time_adds_up(rhythm: Rhythm, count: Int) {
+  require rhythm.fills_bar(), 0 <= count <= rhythm.notes.size
+  claim total_time(rhythm.notes[..count])
+    == if count < rhythm.notes.size { rhythm.notes[count].start } else { rhythm.ticks.per_bar }
+
+  if count > 0 { time_adds_up(rhythm, count - 1) }
+}
+
+// Rule 3.
+pub proof fn denser_keeps_every_onset(ladder: Ladder, fewer: Int, more: Int) {
+  require fewer <= more
+  claim if ladder.rung(fewer) is some(sparser) and ladder.rung(more) is some(denser) {
+    every note in sparser.notes {
+      any kept in denser.notes { kept.start == note.start }
+    }
+  }
+}
+
+// Rule 4, as a comparison with the same rung before syncopation.
+pub proof fn shifts_never_collide(ladder: Ladder, note_count: Int, syncopation: Percent) {
+  claim if ladder.rung(note_count) is some(straight)
+      and ladder.rung(note_count, syncopation) is some(shifted) {
+    shifted.notes.size == straight.notes.size and every index, note in shifted.notes {
+      note.start + note.early == straight.notes[index].start
+        and 0 <= note.start <= straight.notes[index].start
+        and every before in 0..index {
+          shifted.notes[before].start < note.start and straight.notes[before].start < note.start
+        }
+    }
+  }
+}
