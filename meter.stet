@@ -26,12 +26,15 @@ Meter is Equal
 // The usual reading of a time signature. Beats go in threes if they can, and otherwise in twos with
 // any three at the end. More than three groups are grouped again in the same way.
 pub fn Meter.new(beats: Positive, unit: Positive) -> Meter {
+  claim result.depths.size == beats and result.unit == unit
+
   Meter { depths: usual_depths(beats), unit }
 }
 
 // A bar of groups that each begin with a strong beat, such as [3, 2, 2] for a 7/8 of 3+2+2.
 pub fn Meter.grouped(groups: [Positive], unit: Positive) -> Meter fails MeterProblem {
   claim fails == groups.is_empty()
+  claim if succeeds { result.depths.size == groups.sum() and result.unit == unit }
 
   if groups.is_empty() { fail MeterProblem.no_beats }
   Meter { depths: fill_groups(groups, one_group(groups.size)), unit }
@@ -39,7 +42,7 @@ pub fn Meter.grouped(groups: [Positive], unit: Positive) -> Meter fails MeterPro
 
 // A bar with an accent for each beat, such as [3, 1, 2, 1] for 4/4.
 pub fn Meter.accented(accents: [Accent], unit: Positive) -> Meter fails MeterProblem {
-  claim if succeeds { result.depths.size == accents.size }
+  claim if succeeds { result.depths.size == accents.size and result.unit == unit }
 
   downbeat = accents.first() else fail MeterProblem.no_beats
   if accents[1..].any(accent => accent >= downbeat) { fail MeterProblem.weak_downbeat }
@@ -59,7 +62,7 @@ fn one_group(beats: Positive) -> List<Size> { List.filled_by(beats, beat => min(
 
 fn usual_depths(beats: Positive) -> List<Size> {
   decreases beats
-  claim result.size >= 1
+  claim result.size == beats
 
   if beats <= 3 { return one_group(beats) }
 
@@ -72,7 +75,7 @@ fn usual_depths(beats: Positive) -> List<Size> {
 // Returns the depth of every beat, given that of the first beat in each group.
 fn fill_groups(groups: [Positive], first_depths: [Size]) -> List<Size> {
   require first_depths.size == groups.size
-  claim result.size >= groups.size
+  claim result.size == groups.sum()
 
   weak = deepest_of(first_depths) + 1
   var depths = List<Size>()
