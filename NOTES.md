@@ -14,3 +14,13 @@
 5. I get no syncopation unless I ask for it, and asking for more never gives me less.
 6. I only get the subdivisions that I allowed, with exact timings.
 7. The same meter, style and random numbers give me the same ladder.
+
+## Other rules that a user would notice
+- If any part of a group of beats would be shorter than the minimum, the group isn't split at all. With a minimum of 1/2, a bar of 3/4 has one rung.
+- A ladder picks one subdivision for each beat or part of one, and keeps it on every rung.
+- A tied position gets its note after the untied positions that are one level weaker. A weak note that leads up to it waits too, so ties never make syncopation.
+- A note that leaves a rest stops on the strongest position that it covers, or the last of several. Changing `rests` moves no onset.
+- A shifted note moves to a weaker position, one or two levels down the tree, or less far if another note is in the way.
+- The number of shifted notes is rounded up, so any syncopation above 0 shifts a note if one has room.
+- With syncopation, a denser rung can score lower than a sparser one, since it has less room for shifts.
+- Every ladder of one meter and style has the same ticks, but with mixed subdivisions their numbers of rungs can differ.

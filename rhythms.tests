@@ -137,3 +137,11 @@ test "a shorter ladder takes even steps from the first rung to the last" {
   expect note_counts(ladder.rungs(at_most: 1)) == [1]
   expect ladder.rung(3, syncopation: 60) == ladder.rungs(syncopation: 60, at_most: 4)[1]
 }
+
+// An app may save just a seed, so a change to the order of the draws would change its music.
+test "the README's seed gives the rhythms that it shows" {
+  ladder = ladder_of(Meter(4, 4), Style {}, seed: 7)
+  expect ladder.rungs(at_most: 4).map(rhythm => rhythm.difficulty) == [2, 14, 34, 52]
+  expect ladder.shown(6) == "1/4 1/8 1/8 1/8 1/8 1/4"
+  expect ladder.shown(5, syncopation: 50) == "3/8 1/8 1/16 <1/8 <5/16"
+}
