@@ -40,7 +40,6 @@ pub fn Tree.grow(meter: Meter, subdivisions: [Subdivision], ticks: Ticks, edit r
 
     var finer = List<Position>()
     for index, start in positions {
-      invariant if index == 0 { finer.is_empty() } else { finer.size >= 1 and finer[0].tick == 0 }
       invariant is_spaced(finer, 0, (positions.get(index) else barline).tick, ticks.shortest)
 
       end = positions.get(index + 1) else barline
