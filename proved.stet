@@ -2,7 +2,7 @@
 // this file.
 
 import random { Rng }
-import ./rhythms { Ladder, Meter, Note, Percent, Rhythm, Style }
+import ./rhythms { Ladder, Meter, Note, Percent, Positive, Rhythm, Style }
 
 // Rules 1 and 2, measured against the meter and the minimum that the user gave.
 pub fn any_rung(
@@ -49,6 +49,24 @@ pub proof fn denser_keeps_every_onset(ladder: Ladder, fewer: Int, more: Int) {
     every note in sparser.notes {
       any kept in denser.notes { kept.start == note.start }
     }
+  }
+}
+
+// Rule 3, for the list that `rungs` returns.
+pub proof fn later_rungs_keep_every_onset(
+  ladder: Ladder,
+  at_most: Positive,
+  earlier: Int,
+  later: Int,
+) {
+  spec rungs = ladder.rungs(at_most: at_most)
+
+  claim if 0 <= earlier <= later < rungs.size {
+    every note in rungs[earlier].notes {
+      any kept in rungs[later].notes { kept.start == note.start }
+    }
+  } by {
+    denser_keeps_every_onset(ladder, rungs[earlier].notes.size, rungs[later].notes.size)
   }
 }
 

@@ -110,6 +110,18 @@ pub fn Ladder.rungs(
 ) -> List<Rhythm> {
   claim result.size == min(at_most, @size())
   claim every rhythm in result { @rung(rhythm.notes.size, syncopation) == some(rhythm) }
+  claim result[0].notes.size == 1
+  claim if at_most >= 2 { result[result.size - 1].notes.size == @size() }
+  claim every later in 0..result.size {
+    every earlier in 0..later { result[earlier].notes.size < result[later].notes.size }
+  }
+
+  // Each is less than one note short of its even share of the way up.
+  claim every step, rhythm in result {
+    0
+      <= (@size() - 1) * step - (rhythm.notes.size - 1) * (result.size - 1)
+      < max(result.size - 1, 1)
+  }
 
   count = min(at_most, @size())
   List.filled_by(count, step => {
