@@ -1,4 +1,5 @@
 import random
+import ./tests/helpers { Trial, each_mix, fine_trial, trial_for, trials }
 
 fn plain() -> Style { Style { ties: 0, rests: 0 } }
 
@@ -144,4 +145,74 @@ test "the README's seed gives the rhythms that it shows" {
   expect ladder.rungs(at_most: 4).map(rhythm => rhythm.difficulty) == [2, 14, 34, 52]
   expect ladder.shown(6) == "1/4 1/8 1/8 1/8 1/8 1/4"
   expect ladder.shown(5, syncopation: 50) == "3/8 1/8 1/16 <1/8 <5/16"
+}
+
+// With mixed subdivisions, the timings don't say which positions are strong, since six equal parts
+// may be two threes or three twos. So the tests below ask the tree, and this one checks its
+// answers.
+test "a position is as weak as its beat, or one level weaker for each split above it" {
+  Trial { meter, style, ladder } = fine_trial(each(0..12), each_mix(), ties: 0)
+  per_beat = ladder.tree.ticks.per_beat
+  for beat, depth in meter.depths {
+    in_beat = ladder.tree.positions.filter(position => position.tick / per_beat == beat)
+    expect in_beat[0] == tree.Position { tick: beat * per_beat, depth, effort: 0 }
+    expect_splits(in_beat, per_beat, style.subdivisions, depth: meter.deepest() + 1, effort: 0)
+  }
+}
+
+// Expects the positions at `depth` to split this length into an allowed number of equal parts, and
+// the same of each part at the next depth.
+fn expect_splits(
+  positions: [tree.Position],
+  length: Int,
+  allowed: [Subdivision],
+  depth: Int,
+  effort: Int,
+) {
+  if positions.size == 1 { return }
+
+  parts = 1 + positions.count(position => position.depth == depth)
+  expect allowed.any(subdivision => subdivision == parts) and length % parts == 0
+  step = length / parts
+  for part in 0..parts {
+    from = positions[0].tick + part * step
+    inside = positions.filter(position => from <= position.tick < from + step)
+    expect inside[0].tick == from
+    expect part == 0 or (inside[0].depth == depth and inside[0].effort == effort + parts - 1)
+    expect_splits(inside, step, allowed, depth + 1, effort + parts - 1)
+  }
+}
+
+// The depths of the positions that a note and its rest cover, beginning with its own.
+fn Ladder.depths_under(self, note: Note) -> List<Size> {
+  end = note.start + note.length + note.rest
+  from = @tree.positions.partition_point(position => position.tick < note.start)
+  to = @tree.positions.partition_point(position => position.tick < end)
+  @tree.positions[from..to].map(position => position.depth)
+}
+
+fn Ladder.expect_syncopated_if_shifted(self) {
+  for rhythm in @rungs(syncopation: each(0, 60), at_most: 60) {
+    for note in rhythm.notes {
+      depths = @depths_under(note)
+      expect depths.any(depth => depth < depths[0]) == (note.early > 0)
+    }
+  }
+}
+
+test "with any mix of subdivisions, a note is syncopated exactly if it was shifted" {
+  fine_trial(each(0..4), each_mix(), ties: each(0, 40, 100)).ladder.expect_syncopated_if_shifted()
+}
+
+test "with any minimum, a note is syncopated exactly if it was shifted" {
+  trial_for(each(0..trials)).ladder.expect_syncopated_if_shifted()
+}
+
+test "with any mix of subdivisions and no ties, strong positions get their notes first" {
+  ladder = fine_trial(each(0..8), each_mix(), ties: 0).ladder
+  for rhythm in ladder.rungs(at_most: 60) {
+    covered = rhythm.notes.map(note => ladder.depths_under(note))
+    weakest_struck = covered.map(depths => depths[0]).max() else panic("a rhythm has a note")
+    expect covered.all(depths => depths[1..].all(depth => depth >= weakest_struck))
+  }
 }

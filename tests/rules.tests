@@ -1,44 +1,8 @@
 // Tries the rules in NOTES.md on random meters and styles, through the calls that a user has.
 
-import random { Rng }
-import rhythms { Fraction, Ladder, Meter, Positive, Rhythm, Style, Subdivision }
-
-type Trial { meter: Meter, style: Style, ladder: Ladder }
-
-const trials = 300
-
-fn any_meter(edit rng: Rng) -> Meter {
-  unit = [2, 3, 4, 8, 16][rng.below(5)]
-  match rng.below(3) {
-    0 => Meter(rng.between(2, 12), unit)
-    1 => Meter.grouped(List.filled_by(rng.between(2, 3), _ => Positive(rng.between(1, 4))), unit)
-    else => {
-      var accents = List.filled_by(rng.between(2, 8), _ => u8(rng.below(4)))
-      accents[0] = 4
-      Meter.accented(accents, unit)
-    }
-  }
-}
-
-// The shortest note is from two beats down to a twelfth of one.
-fn any_style(meter: Meter, edit rng: Rng) -> Style {
-  Style {
-    subdivisions: List.filled_by(
-      rng.below(4),
-      _ => Subdivision([2, 2, 3, 3, 4, 5, 7][rng.below(7)]),
-    ),
-    shortest: Fraction(2, rng.between(1, 24) * meter.unit),
-    ties: [0, 25, 60, 100][rng.below(4)],
-    rests: [0, 25, 60, 100][rng.below(4)],
-  }
-}
-
-fn trial_for(seed: Int) -> Trial {
-  var rng = random.new(seed)
-  meter = any_meter(edit rng)
-  style = any_style(meter, edit rng)
-  Trial { ladder: rhythms.grow(meter, edit rng, style), meter, style }
-}
+import random
+import rhythms { Fraction, Meter, Rhythm, Style, Subdivision }
+import ./helpers { Trial, any_meter, any_style, trial_for, trials }
 
 fn onsets(rhythm: Rhythm) -> List<Int> { rhythm.notes.map(note => note.start) }
 
