@@ -1,6 +1,8 @@
 // Exact time. Everything is counted in ticks, which are chosen small enough that each allowed
 // subdivision comes out even.
 
+part proofs/timing
+
 import ./meter { Meter, Positive }
 
 // How many equal parts a note may be split into.
@@ -59,36 +61,109 @@ internal fn Ticks.new(meter: Meter, subdivisions: [Subdivision], shortest: Fract
 
   claim if succeeds {
     result.shortest * shortest.denominator >= shortest.numerator * result.per_whole
+      and (result.shortest - 1) * shortest.denominator < shortest.numerator * result.per_whole
+  }
+
+  claim if succeeds {
+    splits_evenly(result.per_beat, subdivisions, result.shortest)
   }
 
   if shortest.numerator == 0 { fail TimingProblem.zero_minimum }
 
-  per_beat = ticks_per_beat(subdivisions, shortest.denominator / shortest.numerator / meter.unit)
+  most_parts = shortest.denominator / shortest.numerator / meter.unit
+  per_beat = ticks_per_beat(subdivisions, most_parts)
   per_bar = per_beat.checked_mul(meter.beats()) else fail TimingProblem.too_many_ticks
   per_whole = per_beat.checked_mul(meter.unit) else fail TimingProblem.too_many_ticks
   if per_whole.mul_div(shortest.numerator, shortest.denominator, :ceiling) is some(fewest)
       and fewest <= per_bar {
+    proof finer_is_too_short(per_beat, meter.unit, shortest, fewest)
+    proof counted_parts_split_evenly(per_beat, 1, subdivisions, most_parts, fewest)
     return Ticks { per_bar, per_beat, per_whole, shortest: fewest }
   }
 
   fail TimingProblem.bar_too_short
 }
 
+// Whether each subdivision that fits in this length comes out even, and so on in each of its parts.
+internal spec fn splits_evenly(
+  length: Int,
+  subdivisions: [Subdivision],
+  shortest: Positive,
+) -> Bool {
+  decreases max(length, 0)
+
+  every parts in subdivisions {
+    if length / parts >= shortest {
+      length % parts == 0 and splits_evenly(length / parts, subdivisions, shortest)
+    }
+  }
+}
+
+// Whether a beat of this many ticks divides into `parts`, and into every number up to `most_parts`
+// that further subdivisions lead to.
+internal spec fn counts_every_part(
+  per_beat: Int,
+  parts: Int,
+  subdivisions: [Subdivision],
+  most_parts: Int,
+) -> Bool {
+  decreases max(most_parts - parts, 0)
+
+  parts >= 1 and per_beat % parts == 0 and every subdivision in subdivisions {
+    if parts * subdivision <= most_parts {
+      counts_every_part(per_beat, parts * subdivision, subdivisions, most_parts)
+    }
+  }
+}
+
 // Returns the least common multiple of all the numbers of parts, up to `most_parts`, that a beat
 // can be split into by one subdivision after another.
 fn ticks_per_beat(subdivisions: [Subdivision], most_parts: Int) -> Positive {
+  claim if succeeds { counts_every_part(result, 1, subdivisions, most_parts) }
+
   var ticks: Positive = 1, seen = Set<Positive>(), waiting: List<Positive> = [1]
+  spec var done = List<Positive>()
   while waiting.pop() is some(parts) {
-    ticks = (ticks / ticks.gcd(parts)).checked_mul(parts) else fail TimingProblem.too_many_ticks
-    for subdivision in subdivisions {
+    invariant done.has(1) or waiting.has(1)
+    invariant every found in seen { done.has(found) or waiting.has(found) }
+    invariant every counted in done { ticks % counted == 0 }
+    invariant every counted in done { leads_only_to(seen, counted, subdivisions, most_parts) }
+
+    ticks = least_common_multiple(ticks, parts) else fail TimingProblem.too_many_ticks
+    for index, subdivision in subdivisions {
+      invariant parts == 1 or done.has(1) or waiting.has(1)
+      invariant every found in seen { found == parts or done.has(found) or waiting.has(found) }
+      invariant every counted in done { leads_only_to(seen, counted, subdivisions, most_parts) }
+      invariant leads_only_to(seen, parts, subdivisions[..index], most_parts)
+
       if subdivision <= most_parts / parts and not seen.has(parts * subdivision) {
         seen.add(parts * subdivision)
         waiting.push(parts * subdivision)
       }
     }
+
+    spec done = done + [parts]
   }
 
+  proof search_counts_every_part(ticks, 1, subdivisions, most_parts, done, seen)
   ticks
+}
+
+fn least_common_multiple(a: Positive, b: Positive) -> Positive? {
+  claim if result is some(multiple) {
+    multiple % b == 0 and every factor: Positive {
+      if a % factor == 0 { multiple % factor == 0 }
+    }
+  }
+
+  proof is_common_multiple(a, b, a.gcd(b))
+  prove every factor: Positive {
+    if a % factor == 0 { (a / a.gcd(b) * b) % factor == 0 }
+  } by {
+    divides_in_turn(factor, a, a / a.gcd(b) * b)
+  }
+
+  try (a / a.gcd(b)).checked_mul(b)
 }
 
 // Returns a time or a length in ticks as an exact part of a whole note.
