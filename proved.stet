@@ -3,6 +3,7 @@
 
 import random { Rng }
 import ./rhythms { Ladder, Meter, Note, Percent, Positive, Rhythm, Style }
+import ./tree { is_allowed }
 
 // Rules 1 and 2, measured against the meter and the minimum that the user gave.
 pub fn any_rung(
@@ -81,5 +82,40 @@ pub proof fn shifts_never_collide(ladder: Ladder, note_count: Int, syncopation: 
           shifted.notes[before].start < note.start and straight.notes[before].start < note.start
         }
     }
+  }
+}
+
+// Rule 6, for the densest rung.
+pub fn densest_rung(meter: Meter, style: Style, edit rng: Rng) -> Rhythm? {
+  claim if succeeds {
+    result is some(rhythm) and every note in rhythm.notes {
+      note.rest == 0
+        and is_allowed(note.start, note.start + note.length, style.subdivisions, rhythm.ticks)
+    }
+  }
+
+  claim if succeeds and result is some(rhythm) {
+    rhythm.ticks.per_beat * meter.unit == rhythm.ticks.per_whole
+  }
+
+  ladder = rhythms.grow(meter, edit rng, style)
+  densest = ladder.rung(ladder.size())
+  proof rhythms.densest_rung_has_every_leaf(ladder)
+  densest
+}
+
+// Rule 6, for the other rungs. Their notes start and stop only where the densest rung's do.
+pub proof fn every_rung_is_on_the_grid(ladder: Ladder, note_count: Int, syncopation: Percent) {
+  claim if ladder.rung(note_count, syncopation) is some(rhythm)
+      and ladder.rung(ladder.size()) is some(densest) {
+    every note in rhythm.notes {
+      (any first in densest.notes { first.start == note.start })
+        and any last in densest.notes { last.start + last.length == note.start + note.length }
+    }
+  }
+
+  rhythms.densest_rung_has_every_leaf(ladder)
+  if ladder.rung(ladder.size()) is some(densest) {
+    prove every leaf in 0..densest.notes.size { densest.notes[leaf].rest == 0 }
   }
 }

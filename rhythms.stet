@@ -2,6 +2,8 @@
 
 pub module
 
+part proofs/rhythms
+
 import random { Rng }
 import ./chance
 import ./difficulty { points }
@@ -67,7 +69,9 @@ pub fn Ladder.rung(self, note_count: Int, syncopation: Percent = 0) -> Rhythm? {
 
   claim if result is some(rhythm) {
     rhythm.ticks == @tree.ticks and every index, note in rhythm.notes {
-      @belongs_at(note, @onsets(note_count)[index]) and (syncopation > 0 or note.early == 0)
+      @belongs_at(note, @onsets(note_count)[index])
+        and @is_on_grid(note)
+        and (syncopation > 0 or note.early == 0)
     }
   }
 
@@ -79,6 +83,16 @@ pub fn Ladder.rung(self, note_count: Int, syncopation: Percent = 0) -> Rhythm? {
       and every home in @order[..note_count] {
         any note in rhythm.notes { @belongs_at(note, home) }
       }
+  }
+
+  claim if result is some(rhythm) {
+    every index, note in rhythm.notes {
+      note == @note(
+        @onsets(note_count)[index],
+        @starts(note_count, syncopation)[index],
+        @starts(note_count, syncopation).get(index + 1) else @size(),
+      )
+    }
   }
 
   if not (1 <= note_count <= @size()) { return none }
@@ -134,8 +148,10 @@ pub fn Ladder.rungs(
 // struck at `next`. If it's detached, it stops at the strongest position in between.
 fn Ladder.note(self, home: Size, start: Size, next: Size) -> Note {
   require start <= home < next <= @size()
+  claim @is_on_grid(result)
 
   stop = if @is_detached[home] { @tree.strongest(start + 1, next) else next } else { next }
+  prove tree.leaf_end(@tree.positions, stop - 1, @tree.ticks.per_bar) == @tree.tick(stop)
   Note {
     start: @tree.tick(start),
     length: @tree.tick(stop) - @tree.tick(start),
@@ -151,10 +167,30 @@ fn Ladder.onsets(self, note_count: Positive) -> List<Size> {
   claim is_permutation(result, @order[..note_count])
   claim every onset in result { onset < @order.size }
   claim every index in 1..result.size { result[index - 1] < result[index] }
+  claim if note_count == @order.size {
+    every index, onset in result { onset == index }
+  } by {
+    rises_at_each_step(result)
+  }
 
   @order[..note_count].sorted()
 }
 
 spec fn Ladder.belongs_at(self, note: Note, home: Size) -> Bool {
   home < @tree.positions.size and note.start + note.early == @tree.positions[home].tick
+}
+
+// The positions where this rung's notes are struck.
+spec fn Ladder.starts(self, note_count: Positive, syncopation: Percent) -> [Size] {
+  require note_count <= @order.size
+
+  anticipate(@tree, @pushes, @onsets(note_count), syncopation)
+}
+
+// Whether the note starts where a leaf of the tree does, and stops where one does.
+spec fn Ladder.is_on_grid(self, note: Note) -> Bool {
+  (any position in @tree.positions { position.tick == note.start })
+    and any leaf in 0..@tree.positions.size {
+      tree.leaf_end(@tree.positions, leaf, @tree.ticks.per_bar) == note.start + note.length
+    }
 }

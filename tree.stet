@@ -1,9 +1,11 @@
 // The tree of durations. The bar is split at its strongest beats, each part at its own strongest
 // beats, and each beat by the allowed subdivisions, until no part can be split again.
 
+part proofs/tree
+
 import random { Rng }
 import ./meter { Meter }
-import ./timing { Subdivision, Ticks }
+import ./timing { Subdivision, Ticks, splits_evenly }
 
 // A place where a note may begin.
 pub data Position {
@@ -28,19 +30,68 @@ pub spec fn is_spaced(positions: [Position], first: Int, end: Int, gap: Int) -> 
     }
 }
 
+// Whether a beat can be split into parts of exactly this length, by one subdivision after another.
+pub spec fn is_part_of_beat(length: Int, subdivisions: [Subdivision], per_beat: Int) -> Bool {
+  decreases max(per_beat - length, 0)
+
+  1 <= length <= per_beat
+    and (length == per_beat
+      or any parts in subdivisions { is_part_of_beat(length * parts, subdivisions, per_beat) })
+}
+
+// Whether `start..end` is some whole beats, or else an allowed part of one that begins on a
+// multiple of its own length.
+pub spec fn is_allowed(start: Int, end: Int, subdivisions: [Subdivision], ticks: Ticks) -> Bool {
+  length = end - start
+  if length > ticks.per_beat {
+    return start % ticks.per_beat == 0 and end % ticks.per_beat == 0
+  }
+
+  length >= 1 and start % length == 0 and is_part_of_beat(length, subdivisions, ticks.per_beat)
+}
+
+// Where the leaf that begins at this index ends, if the last one does at `end`.
+pub spec fn leaf_end(positions: [Position], index: Int, end: Int) -> Int {
+  if 0 <= index + 1 < positions.size { positions[index + 1].tick } else { end }
+}
+
+// Whether every leaf is allowed, and would be however it was split from here on.
+pub spec fn is_exact(
+  positions: [Position],
+  end: Int,
+  subdivisions: [Subdivision],
+  ticks: Ticks,
+) -> Bool {
+  every index, start in positions {
+    is_exact_leaf(start.tick, leaf_end(positions, index, end), subdivisions, ticks)
+  }
+}
+
+spec fn is_exact_leaf(start: Int, end: Int, subdivisions: [Subdivision], ticks: Ticks) -> Bool {
+  opaque
+  is_allowed(start, end, subdivisions, ticks)
+    and splits_evenly(min(end - start, ticks.per_beat), subdivisions, ticks.shortest)
+}
+
 pub fn Tree.grow(meter: Meter, subdivisions: [Subdivision], ticks: Ticks, edit rng: Rng) -> Tree {
+  proved require ticks.per_bar == meter.depths.size * ticks.per_beat
+  proved require splits_evenly(ticks.per_beat, subdivisions, ticks.shortest)
   claim result.ticks == ticks
+  claim is_exact(result.positions, ticks.per_bar, subdivisions, ticks)
 
   barline = Position { tick: ticks.per_bar, depth: 0 }
   weakest_beat = meter.deepest()
   var positions: List<Position> = [Position { tick: 0, depth: 0 }]
+  proof beats_are_exact(0, meter.depths.size, subdivisions, ticks)
   loop {
     invariant positions.size >= 1 and positions[0].tick == 0
     invariant is_spaced(positions, 0, ticks.per_bar, ticks.shortest)
+    invariant is_exact(positions, ticks.per_bar, subdivisions, ticks)
 
     var finer = List<Position>()
     for index, start in positions {
       invariant is_spaced(finer, 0, (positions.get(index) else barline).tick, ticks.shortest)
+      invariant is_exact(finer, (positions.get(index) else barline).tick, subdivisions, ticks)
 
       end = positions.get(index + 1) else barline
       cuts = if end.tick - start.tick > ticks.per_beat {
@@ -49,6 +100,13 @@ pub fn Tree.grow(meter: Meter, subdivisions: [Subdivision], ticks: Ticks, edit r
         subdivide(start, end, weakest_beat, subdivisions, ticks, edit rng)
       }
 
+      prove is_exact([start] + cuts, end.tick, subdivisions, ticks) by {
+        if end.tick - start.tick > ticks.per_beat {
+          groups_are_exact([start] + cuts, end.tick, subdivisions, ticks)
+        }
+      }
+
+      proof exact_leaves_join(finer, [start] + cuts, end.tick, subdivisions, ticks)
       finer.push(start)
       finer.append(cuts)
     }
@@ -62,6 +120,7 @@ pub fn Tree.grow(meter: Meter, subdivisions: [Subdivision], ticks: Ticks, edit r
 // cut at only some would give a note that's held over a beat as strong as the one it started on.
 fn cuts_at_beats(start: Int, end: Int, meter: Meter, ticks: Ticks) -> List<Position> {
   claim is_spaced(result, start + ticks.shortest, end, ticks.shortest)
+  claim every cut in result { cut.tick % ticks.per_beat == 0 }
 
   first_inside = start / ticks.per_beat + 1
   inside = meter.depths[first_inside..end / ticks.per_beat]
@@ -95,7 +154,16 @@ fn subdivide(
   ticks: Ticks,
   edit rng: Rng,
 ) -> List<Position> {
+  proved require 0 <= start.tick and end.tick - start.tick <= ticks.per_beat
+  proved require is_exact_leaf(start.tick, end.tick, subdivisions, ticks)
   claim is_spaced(result, start.tick + ticks.shortest, end.tick, ticks.shortest)
+  claim is_exact([start] + result, end.tick, subdivisions, ticks)
+
+  // The parts are equal, with no tick left over, and their number is an allowed one.
+  claim result.is_empty() or any parts in subdivisions { parts == result.size + 1 }
+  claim every index, cut in result {
+    (cut.tick - start.tick) * (result.size + 1) == (index + 1) * (end.tick - start.tick)
+  }
 
   length = end.tick - start.tick
   fitting = subdivisions.filter(parts => length / parts >= ticks.shortest)
@@ -103,6 +171,12 @@ fn subdivide(
 
   parts = fitting[rng.below(fitting.size)]
   step = length / parts
+  prove step * parts == length
+  prove every part in 0..parts {
+    is_exact_leaf(start.tick + part * step, start.tick + (part + 1) * step, subdivisions, ticks)
+  } by {
+    part_is_exact(start.tick, step, parts, part, subdivisions, ticks)
+  }
 
   // At least one end of a part was made by the split above it.
   depth = max(weakest_beat, max(start.depth, end.depth)) + 1

@@ -2,7 +2,7 @@
 
 import random
 import rhythms { Fraction, Meter, Rhythm, Style, Subdivision }
-import ./helpers { Trial, any_meter, any_style, trial_for, trials }
+import ./helpers { Trial, any_meter, any_style, each_mix, trial_for, trials }
 
 fn onsets(rhythm: Rhythm) -> List<Int> { rhythm.notes.map(note => note.start) }
 
@@ -135,6 +135,15 @@ test "every note starts and stops on an allowed subdivision" {
   for rhythm in ladder.rungs(syncopation: 50) {
     expect rhythm.notes.all(note => grid.has(note.start) and grid.has(note.start + note.length))
   }
+}
+
+test "subdivisions stay exact down to a thousandth of a beat" {
+  most_parts = each(60, 128, 343, 1000)
+  style = Style { subdivisions: each_mix(), shortest: Fraction(1, 4 * most_parts) }
+  var rng = random.new(most_parts)
+  ladder = rhythms.grow(Meter(1, 4), edit rng, style)
+  densest = ladder.rung(ladder.size()) else panic("a ladder has a last rung")
+  expect is_fully_split(densest, style, 0, densest.ticks.per_beat)
 }
 
 test "the same random numbers give the same ladder" {
