@@ -1,9 +1,12 @@
 // The rules of NOTES.md that are proved, stated for the calls that a user makes. Nothing imports
 // this file.
 
+part proofs/rules
+
 import random { Rng }
-import ./rhythms { Ladder, Meter, Note, Percent, Positive, Rhythm, Style }
-import ./tree { is_allowed }
+import ./rhythms { Ladder, Meter, Note, Percent, Positive, Rhythm, Style, Subdivision, Ticks }
+import ./timing { counts_every_part }
+import ./tree { has_short_part, is_allowed, is_final, is_part_of_beat }
 
 // Rules 1 and 2, measured against the meter and the minimum that the user gave.
 pub fn any_rung(
@@ -88,20 +91,47 @@ pub proof fn shifts_never_collide(ladder: Ladder, note_count: Int, syncopation: 
 // Rule 6, for the densest rung.
 pub fn densest_rung(meter: Meter, style: Style, edit rng: Rng) -> Rhythm? {
   claim if succeeds {
-    result is some(rhythm) and every note in rhythm.notes {
+    result is some(rhythm) and rhythm.ticks.suit(meter, style.subdivisions, style.shortest)
+  }
+
+  claim if succeeds and result is some(rhythm) {
+    every note in rhythm.notes {
       note.rest == 0
         and is_allowed(note.start, note.start + note.length, style.subdivisions, rhythm.ticks)
     }
   }
 
+  // It's split as far as the minimum allows.
   claim if succeeds and result is some(rhythm) {
-    rhythm.ticks.per_beat * meter.unit == rhythm.ticks.per_whole
+    every note in rhythm.notes { cannot_be_split(note, meter, style, rhythm.ticks) }
   }
 
   ladder = rhythms.grow(meter, edit rng, style)
-  densest = ladder.rung(ladder.size())
+  rhythm = try ladder.rung(ladder.size())
   proof rhythms.densest_rung_has_every_leaf(ladder)
-  densest
+  prove every note in rhythm.notes { cannot_be_split(note, meter, style, rhythm.ticks) } by {
+    final_note_cannot_be_split(note, meter, style, rhythm.ticks)
+  }
+
+  rhythm
+}
+
+// A group of beats only stays whole if a single beat is too short, and so is one of its own parts.
+// Anything else only does if each subdivision's parts would be too short.
+spec fn cannot_be_split(note: Note, meter: Meter, style: Style, ticks: Ticks) -> Bool {
+  if note.length > ticks.per_beat {
+    style.shortest.denominator < style.shortest.numerator * meter.unit
+      and has_short_part(
+        note.start / ticks.per_beat,
+        (note.start + note.length) / ticks.per_beat,
+        meter,
+        ticks,
+      )
+  } else {
+    every parts in style.subdivisions {
+      note.length * style.shortest.denominator < parts * style.shortest.numerator * ticks.per_whole
+    }
+  }
 }
 
 // Rule 6, for the other rungs. Their notes start and stop only where the densest rung's do.

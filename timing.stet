@@ -54,16 +54,7 @@ Ticks is Equal
 
 // The ticks don't depend on any random choice, so every ladder of one meter and style shares them.
 internal fn Ticks.new(meter: Meter, subdivisions: [Subdivision], shortest: Fraction) -> Ticks {
-  claim if succeeds {
-    result.per_bar == meter.depths.size * result.per_beat
-      and result.per_whole == meter.unit * result.per_beat
-  }
-
-  claim if succeeds {
-    result.shortest * shortest.denominator >= shortest.numerator * result.per_whole
-      and (result.shortest - 1) * shortest.denominator < shortest.numerator * result.per_whole
-  }
-
+  claim if succeeds { result.suit(meter, subdivisions, shortest) }
   claim if succeeds {
     splits_evenly(result.per_beat, subdivisions, result.shortest)
   }
@@ -84,6 +75,21 @@ internal fn Ticks.new(meter: Meter, subdivisions: [Subdivision], shortest: Fract
   fail TimingProblem.bar_too_short
 }
 
+// Whether the ticks measure this meter, are fine enough for its subdivisions, and round the minimum
+// up by less than a tick.
+internal spec fn Ticks.suit(
+  self,
+  meter: Meter,
+  subdivisions: [Subdivision],
+  shortest: Fraction,
+) -> Bool {
+  @per_bar == meter.depths.size * @per_beat
+    and @per_whole == meter.unit * @per_beat
+    and is_fine_enough(@per_beat, meter, subdivisions, shortest)
+    and @shortest * shortest.denominator >= shortest.numerator * @per_whole
+    and (@shortest - 1) * shortest.denominator < shortest.numerator * @per_whole
+}
+
 // Whether each subdivision that fits in this length comes out even, and so on in each of its parts.
 internal spec fn splits_evenly(
   length: Int,
@@ -97,6 +103,22 @@ internal spec fn splits_evenly(
       length % parts == 0 and splits_evenly(length / parts, subdivisions, shortest)
     }
   }
+}
+
+// Whether every allowed part of a beat, down to the shortest, would be a whole number of ticks.
+internal spec fn is_fine_enough(
+  per_beat: Int,
+  meter: Meter,
+  subdivisions: [Subdivision],
+  shortest: Fraction,
+) -> Bool {
+  shortest.numerator >= 1
+    and counts_every_part(
+      per_beat,
+      1,
+      subdivisions,
+      shortest.denominator / shortest.numerator / meter.unit,
+    )
 }
 
 // Whether a beat of this many ticks divides into `parts`, and into every number up to `most_parts`

@@ -73,11 +73,55 @@ spec fn is_exact_leaf(start: Int, end: Int, subdivisions: [Subdivision], ticks: 
     and splits_evenly(min(end - start, ticks.per_beat), subdivisions, ticks.shortest)
 }
 
+// Whether every way to split `start..end` would leave a part that's too short.
+pub spec fn is_final(
+  start: Int,
+  end: Int,
+  meter: Meter,
+  subdivisions: [Subdivision],
+  ticks: Ticks,
+) -> Bool {
+  if end - start > ticks.per_beat {
+    has_short_part(start / ticks.per_beat, end / ticks.per_beat, meter, ticks)
+  } else {
+    every parts in subdivisions { (end - start) / parts < ticks.shortest }
+  }
+}
+
+// Whether splitting the beats `first..end` at the strongest ones would leave a part that's too
+// short.
+pub spec fn has_short_part(first: Int, end: Int, meter: Meter, ticks: Ticks) -> Bool {
+  opaque
+  any from in first..end {
+    any to in from + 1..=end {
+      is_edge(from, first, end, meter)
+        and is_edge(to, first, end, meter)
+        and (to - from) * ticks.per_beat < ticks.shortest
+    }
+  }
+}
+
+// Whether a beat is one of a group's two ends, or as strong as any between them.
+spec fn is_edge(beat: Int, first: Int, end: Int, meter: Meter) -> Bool {
+  if beat == first or beat == end { return true }
+  0 <= first < beat < end <= meter.depths.size
+    and every other in first + 1..end { meter.depths[beat] <= meter.depths[other] }
+}
+
 pub fn Tree.grow(meter: Meter, subdivisions: [Subdivision], ticks: Ticks, edit rng: Rng) -> Tree {
   proved require ticks.per_bar == meter.depths.size * ticks.per_beat
   proved require splits_evenly(ticks.per_beat, subdivisions, ticks.shortest)
   claim result.ticks == ticks
   claim is_exact(result.positions, ticks.per_bar, subdivisions, ticks)
+  claim every index, start in result.positions {
+    is_final(
+      start.tick,
+      leaf_end(result.positions, index, ticks.per_bar),
+      meter,
+      subdivisions,
+      ticks,
+    )
+  }
 
   barline = Position { tick: ticks.per_bar, depth: 0 }
   weakest_beat = meter.deepest()
@@ -92,6 +136,16 @@ pub fn Tree.grow(meter: Meter, subdivisions: [Subdivision], ticks: Ticks, edit r
     for index, start in positions {
       invariant is_spaced(finer, 0, (positions.get(index) else barline).tick, ticks.shortest)
       invariant is_exact(finer, (positions.get(index) else barline).tick, subdivisions, ticks)
+      invariant finer.size >= index
+      invariant finer.size > index or every leaf in 0..index {
+        is_final(
+          positions[leaf].tick,
+          leaf_end(positions, leaf, ticks.per_bar),
+          meter,
+          subdivisions,
+          ticks,
+        )
+      }
 
       end = positions.get(index + 1) else barline
       cuts = if end.tick - start.tick > ticks.per_beat {
@@ -119,15 +173,26 @@ pub fn Tree.grow(meter: Meter, subdivisions: [Subdivision], ticks: Ticks, edit r
 // Returns the strongest beats inside a group, or none of them if any part would be too short. To
 // cut at only some would give a note that's held over a beat as strong as the one it started on.
 fn cuts_at_beats(start: Int, end: Int, meter: Meter, ticks: Ticks) -> List<Position> {
+  proved require 0 <= start and start + ticks.per_beat < end <= meter.depths.size * ticks.per_beat
+  proved require start % ticks.per_beat == 0 and end % ticks.per_beat == 0
   claim is_spaced(result, start + ticks.shortest, end, ticks.shortest)
   claim every cut in result { cut.tick % ticks.per_beat == 0 }
+  claim if result.is_empty() {
+    has_short_part(start / ticks.per_beat, end / ticks.per_beat, meter, ticks)
+  }
 
+  spec first = start / ticks.per_beat
+  spec last = end / ticks.per_beat
+  prove first + 1 < last <= meter.depths.size
   first_inside = start / ticks.per_beat + 1
   inside = meter.depths[first_inside..end / ticks.per_beat]
   strongest = inside.min() else panic("a group has at least two beats")
   var cuts = List<Position>(), previous = start
+  spec var previous_beat = first
   for offset, depth in inside {
-    invariant previous >= start
+    invariant previous >= start and previous == previous_beat * ticks.per_beat
+    invariant previous_beat <= first + offset and is_edge(previous_beat, first, last, meter)
+    invariant cuts.size > 0 or not inside[..offset].has(strongest)
     invariant is_spaced(
       cuts,
       start + ticks.shortest,
@@ -137,9 +202,11 @@ fn cuts_at_beats(start: Int, end: Int, meter: Meter, ticks: Ticks) -> List<Posit
 
     if depth != strongest { continue }
     tick = (first_inside + offset) * ticks.per_beat
+    prove is_edge(first_inside + offset, first, last, meter) and is_edge(last, first, last, meter)
     if tick - previous < ticks.shortest or end - tick < ticks.shortest { return [] }
     cuts.push(Position { tick, depth })
     previous = tick
+    spec previous_beat = first_inside + offset
   }
 
   cuts
@@ -158,6 +225,9 @@ fn subdivide(
   proved require is_exact_leaf(start.tick, end.tick, subdivisions, ticks)
   claim is_spaced(result, start.tick + ticks.shortest, end.tick, ticks.shortest)
   claim is_exact([start] + result, end.tick, subdivisions, ticks)
+  claim if result.is_empty() {
+    every parts in subdivisions { (end.tick - start.tick) / parts < ticks.shortest }
+  }
 
   // The parts are equal, with no tick left over, and their number is an allowed one.
   claim result.is_empty() or any parts in subdivisions { parts == result.size + 1 }

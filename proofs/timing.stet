@@ -101,7 +101,7 @@ proof fn counted_parts_split_evenly(
   }
 }
 
-proof fn cancel_factor(multiple: Int, divisor: Int, factor: Int) {
+internal proof fn cancel_factor(multiple: Int, divisor: Int, factor: Int) {
   require multiple >= 0, divisor >= 1, factor >= 1, (multiple * factor) % (factor * divisor) == 0
   claim multiple % divisor == 0 and multiple / divisor * (factor * divisor) == multiple * factor
 

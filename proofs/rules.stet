@@ -1,0 +1,70 @@
+part of proved
+
+proof fn part_is_counted(length: Int, subdivisions: [Subdivision], per_beat: Int, most_parts: Int) {
+  require is_part_of_beat(length, subdivisions, per_beat),
+    counts_every_part(per_beat, 1, subdivisions, most_parts)
+  decreases max(per_beat - length, 0)
+  claim per_beat % length == 0
+  claim if per_beat / length <= most_parts {
+    counts_every_part(per_beat, per_beat / length, subdivisions, most_parts)
+  }
+
+  if length == per_beat {
+    division_is_unique(per_beat, length, 1, 0)
+  } else if subdivisions.first_where(
+    parts => is_part_of_beat(length * parts, subdivisions, per_beat)
+  ) is some(parts) {
+    part_is_counted(length * parts, subdivisions, per_beat, most_parts)
+    division_is_unique(per_beat, length, per_beat / (length * parts) * parts, 0)
+  }
+}
+
+// The tree compares whole ticks, which rounds. This shows that rounding never cost it a split.
+proof fn final_note_cannot_be_split(note: Note, meter: Meter, style: Style, ticks: Ticks) {
+  require ticks.suit(meter, style.subdivisions, style.shortest)
+  require is_allowed(note.start, note.start + note.length, style.subdivisions, ticks)
+  require is_final(note.start, note.start + note.length, meter, style.subdivisions, ticks)
+  claim cannot_be_split(note, meter, style, ticks)
+
+  if note.length > ticks.per_beat {
+    prove ticks.per_beat < ticks.shortest
+    mul_monotonic(ticks.per_beat, ticks.shortest - 1, style.shortest.denominator)
+  } else {
+    prove every parts in style.subdivisions {
+      note.length * style.shortest.denominator < parts * style.shortest.numerator * ticks.per_whole
+    } by {
+      long_enough_parts_fit(note.length, parts, meter, style, ticks)
+    }
+  }
+}
+
+proof fn long_enough_parts_fit(
+  length: Int,
+  parts: Subdivision,
+  meter: Meter,
+  style: Style,
+  ticks: Ticks,
+) {
+  spec numerator = style.shortest.numerator
+  spec denominator = style.shortest.denominator
+
+  require ticks.suit(meter, style.subdivisions, style.shortest)
+  require style.subdivisions.has(parts), is_part_of_beat(length, style.subdivisions, ticks.per_beat)
+
+  claim if length * denominator >= parts * numerator * ticks.per_whole {
+    length / parts >= ticks.shortest
+  }
+
+  if length * denominator >= parts * numerator * ticks.per_whole {
+    spec most_parts = denominator / numerator / meter.unit
+    spec in_beat = ticks.per_beat / length
+    part_is_counted(length, style.subdivisions, ticks.per_beat, most_parts)
+    prove ticks.per_beat == length * in_beat
+    prove denominator >= in_beat * parts * meter.unit * numerator
+    quotient_bound(denominator, numerator, in_beat * parts * meter.unit)
+    quotient_bound(denominator / numerator, meter.unit, in_beat * parts)
+    prove counts_every_part(ticks.per_beat, in_beat * parts, style.subdivisions, most_parts)
+    timing.cancel_factor(length, parts, in_beat)
+    prove length / parts * denominator >= numerator * ticks.per_whole
+  }
+}
