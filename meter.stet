@@ -42,6 +42,8 @@ pub fn Meter.grouped(groups: [Positive], unit: Positive) -> Meter fails MeterPro
 
 // A bar with an accent for each beat, such as [3, 1, 2, 1] for 4/4.
 pub fn Meter.accented(accents: [Accent], unit: Positive) -> Meter fails MeterProblem {
+  claim succeeds
+    == (accents.size >= 1 and every beat in 1..accents.size { accents[beat] < accents[0] })
   claim if succeeds { result.depths.size == accents.size and result.unit == unit }
 
   downbeat = accents.first() else fail MeterProblem.no_beats

@@ -149,3 +149,16 @@ pub proof fn every_rung_is_on_the_grid(ladder: Ladder, note_count: Int, syncopat
     prove every leaf in 0..densest.notes.size { densest.notes[leaf].rest == 0 }
   }
 }
+
+// Rule 8, in plain numbers. No ordinary meter or style is refused, whatever its subdivisions.
+pub fn ordinary_ladder(meter: Meter, style: Style, edit rng: Rng) -> Ladder {
+  // The minimum is from a 32nd of a beat up to the whole bar.
+  proved require style.shortest.denominator <= 32 * style.shortest.numerator * meter.unit
+  proved require style.shortest.numerator * meter.unit
+    <= meter.depths.size * style.shortest.denominator
+  proved require meter.depths.size <= 50_000 and meter.unit <= 50_000
+  claim succeeds
+
+  proof ordinary_ticks_are_fine_enough(meter, style)
+  rhythms.grow(meter, edit rng, style)
+}

@@ -43,6 +43,14 @@ pub type Ladder { tree: Tree, order: List<Size>, is_detached: List<Bool>, pushes
   claim @is_detached.size == @order.size and @pushes.size == @order.size
 
 pub fn grow(meter: Meter, edit rng: Rng, style: Style = Style {}) -> Ladder fails TimingProblem {
+  claim (fails :zero_minimum) == (style.shortest.numerator == 0)
+  claim if fails :bar_too_short { not timing.fits_in_bar(style.shortest, meter) }
+  claim if fails :too_many_ticks {
+    timing.needs_too_many_ticks(meter, style.subdivisions, style.shortest)
+  }
+
+  claim if succeeds { timing.fits_in_bar(style.shortest, meter) }
+
   ticks = timing.Ticks.new(meter, style.subdivisions, style.shortest)
   tree = Tree.grow(meter, style.subdivisions, ticks, edit rng)
   Ladder {

@@ -54,6 +54,10 @@ Ticks is Equal
 
 // The ticks don't depend on any random choice, so every ladder of one meter and style shares them.
 internal fn Ticks.new(meter: Meter, subdivisions: [Subdivision], shortest: Fraction) -> Ticks {
+  claim (fails :zero_minimum) == (shortest.numerator == 0)
+  claim if fails :bar_too_short { not fits_in_bar(shortest, meter) }
+  claim if fails :too_many_ticks { needs_too_many_ticks(meter, subdivisions, shortest) }
+  claim if succeeds { fits_in_bar(shortest, meter) }
   claim if succeeds { result.suit(meter, subdivisions, shortest) }
   claim if succeeds {
     splits_evenly(result.per_beat, subdivisions, result.shortest)
@@ -63,6 +67,10 @@ internal fn Ticks.new(meter: Meter, subdivisions: [Subdivision], shortest: Fract
 
   most_parts = shortest.denominator / shortest.numerator / meter.unit
   per_beat = ticks_per_beat(subdivisions, most_parts)
+  prove every other: Positive {
+    if is_fine_enough(other, meter, subdivisions, shortest) { other >= per_beat }
+  }
+
   per_bar = per_beat.checked_mul(meter.beats()) else fail TimingProblem.too_many_ticks
   per_whole = per_beat.checked_mul(meter.unit) else fail TimingProblem.too_many_ticks
   if per_whole.mul_div(shortest.numerator, shortest.denominator, :ceiling) is some(fewest)
@@ -73,6 +81,23 @@ internal fn Ticks.new(meter: Meter, subdivisions: [Subdivision], shortest: Fract
   }
 
   fail TimingProblem.bar_too_short
+}
+
+internal spec fn fits_in_bar(length: Fraction, meter: Meter) -> Bool {
+  length.numerator * meter.unit <= meter.depths.size * length.denominator
+}
+
+// Whether any ticks that were fine enough would overflow an Int in a bar or a whole note.
+internal spec fn needs_too_many_ticks(
+  meter: Meter,
+  subdivisions: [Subdivision],
+  shortest: Fraction,
+) -> Bool {
+  every per_beat: Positive {
+    if is_fine_enough(per_beat, meter, subdivisions, shortest) {
+      per_beat * meter.depths.size > Int.max_value() or per_beat * meter.unit > Int.max_value()
+    }
+  }
 }
 
 // Whether the ticks measure this meter, are fine enough for its subdivisions, and round the minimum
@@ -142,10 +167,20 @@ internal spec fn counts_every_part(
 // can be split into by one subdivision after another.
 fn ticks_per_beat(subdivisions: [Subdivision], most_parts: Int) -> Positive {
   claim if succeeds { counts_every_part(result, 1, subdivisions, most_parts) }
+  claim every other: Positive {
+    if counts_every_part(other, 1, subdivisions, most_parts) { succeeds and other % result == 0 }
+  }
+
+  claim if fails { fails :too_many_ticks }
 
   var ticks: Positive = 1, seen = Set<Positive>(), waiting: List<Positive> = [1]
   spec var done = List<Positive>()
   while waiting.pop() is some(parts) {
+    invariant every other: Positive {
+      if counts_every_part(other, 1, subdivisions, most_parts) { other % ticks == 0 }
+    }
+
+    invariant every found in waiting { is_needed(found, subdivisions, most_parts) }
     invariant done.has(1) or waiting.has(1)
     invariant every found in seen { done.has(found) or waiting.has(found) }
     invariant every counted in done { ticks % counted == 0 }
@@ -153,6 +188,7 @@ fn ticks_per_beat(subdivisions: [Subdivision], most_parts: Int) -> Positive {
 
     ticks = least_common_multiple(ticks, parts) else fail TimingProblem.too_many_ticks
     for index, subdivision in subdivisions {
+      invariant every found in waiting { is_needed(found, subdivisions, most_parts) }
       invariant parts == 1 or done.has(1) or waiting.has(1)
       invariant every found in seen { found == parts or done.has(found) or waiting.has(found) }
       invariant every counted in done { leads_only_to(seen, counted, subdivisions, most_parts) }
@@ -176,6 +212,12 @@ fn least_common_multiple(a: Positive, b: Positive) -> Positive? {
     multiple % b == 0 and every factor: Positive {
       if a % factor == 0 { multiple % factor == 0 }
     }
+  }
+
+  claim every other: Positive {
+    if other % a == 0 and other % b == 0 { result is some(multiple) and other % multiple == 0 }
+  } by {
+    is_least_multiple(a, b, other)
   }
 
   proof is_common_multiple(a, b, a.gcd(b))

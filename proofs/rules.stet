@@ -68,3 +68,31 @@ proof fn long_enough_parts_fit(
     prove length / parts * denominator >= numerator * ticks.per_whole
   }
 }
+
+// Every number up to 32 divides this.
+const ordinary_ticks = 144_403_552_893_600
+
+proof fn ordinary_ticks_are_fine_enough(meter: Meter, style: Style) {
+  require style.shortest.denominator <= 32 * style.shortest.numerator * meter.unit
+  claim timing.is_fine_enough(ordinary_ticks, meter, style.subdivisions, style.shortest)
+
+  spec per_whole = style.shortest.denominator / style.shortest.numerator
+  quotient_bound(style.shortest.denominator, style.shortest.numerator, 33 * meter.unit)
+  quotient_bound(per_whole, meter.unit, 33)
+  ordinary_ticks_count_every_part(1, style.subdivisions, per_whole / meter.unit)
+}
+
+proof fn ordinary_ticks_count_every_part(parts: Int, subdivisions: [Subdivision], most_parts: Int) {
+  require 1 <= parts <= 32, most_parts <= 32
+  decreases 32 - parts
+  claim counts_every_part(ordinary_ticks, parts, subdivisions, most_parts)
+
+  prove ordinary_ticks % parts == 0 by { cases parts }
+  prove every subdivision in subdivisions {
+    if parts * subdivision <= most_parts {
+      counts_every_part(ordinary_ticks, parts * subdivision, subdivisions, most_parts)
+    }
+  } by {
+    ordinary_ticks_count_every_part(parts * subdivision, subdivisions, most_parts)
+  }
+}

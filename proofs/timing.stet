@@ -15,6 +15,66 @@ proof fn is_common_multiple(a: Int, b: Int, common: Int) {
   division_is_unique(a / common * b, b, a / common, 0)
 }
 
+proof fn is_least_multiple(a: Positive, b: Positive, other: Positive) {
+  spec least = a / a.gcd(b) * b
+
+  require other % a == 0, other % b == 0
+
+  claim 1 <= least <= other and other % least == 0
+
+  is_common_multiple(a, b, a.gcd(b))
+  division_is_unique(other * a, a * b, other / b, 0)
+  division_is_unique(other * b, a * b, other / a, 0)
+  euclid_keeps_divisor(a, b, other, a * b)
+  prove a.gcd(b) % euclid(a, b) == 0
+  division_is_unique(other * a.gcd(b), other * euclid(a, b), a.gcd(b) / euclid(a, b), 0)
+  divides_in_turn(a * b, other * euclid(a, b), other * a.gcd(b))
+  prove a.gcd(b) * least == a * b
+  cancel_factor(other, least, a.gcd(b))
+}
+
+// The common divisor that Euclid's algorithm finds.
+spec fn euclid(a: Int, b: Int) -> Int {
+  require a >= 1, b >= 0
+  decreases b
+  claim 1 <= result <= a and a % result == 0 and b % result == 0
+
+  if b == 0 { return a }
+  common = euclid(b, a % b)
+  proof division_is_unique(a, common, a / b * (b / common) + a % b / common, 0)
+  common
+}
+
+proof fn euclid_keeps_divisor(a: Int, b: Int, scale: Int, divisor: Int) {
+  require a >= 1,
+    b >= 0,
+    scale >= 1,
+    divisor >= 1,
+    (scale * a) % divisor == 0,
+    (scale * b) % divisor == 0
+  decreases b
+  claim (scale * euclid(a, b)) % divisor == 0
+
+  if b > 0 {
+    division_is_unique(
+      scale * (a % b),
+      divisor,
+      scale * a / divisor - a / b * (scale * b / divisor),
+      0,
+    )
+    euclid_keeps_divisor(b, a % b, scale, divisor)
+  }
+}
+
+// Whether any ticks that will do for a beat have to count this many parts of it, and their parts.
+spec fn is_needed(parts: Int, subdivisions: [Subdivision], most_parts: Int) -> Bool {
+  every ticks: Positive {
+    if counts_every_part(ticks, 1, subdivisions, most_parts) {
+      counts_every_part(ticks, parts, subdivisions, most_parts)
+    }
+  }
+}
+
 // Whether the search has seen every number of parts that one more subdivision makes of `parts`.
 spec fn leads_only_to(
   seen: Set<Positive>,
