@@ -88,6 +88,27 @@ pub proof fn shifts_never_collide(ladder: Ladder, note_count: Int, syncopation: 
   }
 }
 
+// Rule 5. Each note that's shifted is still shifted, and as far, when more is asked for.
+pub proof fn more_syncopation_keeps_every_shift(
+  ladder: Ladder,
+  note_count: Int,
+  less: Percent,
+  more: Percent,
+) {
+  require less <= more
+  claim if ladder.rung(note_count, less) is some(milder)
+      and ladder.rung(note_count, more) is some(bolder) {
+    every index, note in milder.notes { note.early == 0 or note.early == bolder.notes[index].early }
+  }
+
+  claim if ladder.rung(note_count, less) is some(milder)
+      and ladder.rung(note_count, more) is some(bolder) {
+    milder.notes.count(note => note.early > 0) <= bolder.notes.count(note => note.early > 0)
+  }
+
+  rhythms.shifts_are_kept(ladder, note_count, less, more)
+}
+
 // Rule 6, for the densest rung.
 pub fn densest_rung(meter: Meter, style: Style, edit rng: Rng) -> Rhythm? {
   claim if succeeds {

@@ -10,7 +10,7 @@ import ./difficulty { points }
 import ./meter
 import ./notes
 import ./order
-import ./syncopation { Push, anticipate, choose_pushes }
+import ./syncopation { Push, anticipate, choose_pushes, more_keeps_every_move, notes_with_room }
 import ./timing
 import ./tree { Tree }
 
@@ -41,6 +41,7 @@ pub data Style {
 pub type Ladder { tree: Tree, order: List<Size>, is_detached: List<Bool>, pushes: List<Push> }
   claim order.is_order_of(@order, @tree.positions.size)
   claim @is_detached.size == @order.size and @pushes.size == @order.size
+  claim every home, push in @pushes { push.suits(@tree, home) }
 
 pub fn grow(meter: Meter, edit rng: Rng, style: Style = Style {}) -> Ladder fails TimingProblem {
   claim (fails :zero_minimum) == (style.shortest.numerator == 0)
@@ -103,6 +104,11 @@ pub fn Ladder.rung(self, note_count: Int, syncopation: Percent = 0) -> Rhythm? {
     }
   }
 
+  claim if result is some(rhythm) {
+    rhythm.notes.count(note => note.early > 0)
+      == (notes_with_room(@tree, @onsets(note_count)) * syncopation).ceil_div(100)
+  }
+
   if not (1 <= note_count <= @size()) { return none }
 
   homes = @onsets(note_count)
@@ -111,6 +117,8 @@ pub fn Ladder.rung(self, note_count: Int, syncopation: Percent = 0) -> Rhythm? {
     @note(homes[index], starts[index], starts.get(index + 1) else @size())
   })
 
+  prove every index, note in notes { (note.early > 0) == (starts[index] != homes[index]) }
+  proof early_notes_are_the_moved_ones(notes, homes, starts, notes.size)
   var difficulty = 0
   for index, note in notes {
     difficulty += points(

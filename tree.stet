@@ -274,3 +274,9 @@ pub fn Tree.strongest(self, from: Size, to: Size) -> Size? {
 
   best
 }
+
+// Whether every position from `from` up to `home` is weaker than `home`.
+pub spec fn Tree.leads_up_to(self, from: Int, home: Int) -> Bool {
+  0 <= from <= home < @positions.size
+    and every index in from..home { @positions[index].depth > @positions[home].depth }
+}

@@ -22,3 +22,25 @@ internal proof fn densest_rung_has_every_leaf(ladder: Ladder) {
     prove every index, start in ladder.starts(ladder.size(), 0) { start == index }
   }
 }
+
+proof fn early_notes_are_the_moved_ones(notes: [Note], homes: [Size], starts: [Size], count: Int) {
+  require 0 <= count <= notes.size, homes.size == notes.size, starts.size == notes.size
+  require every index, note in notes { (note.early > 0) == (starts[index] != homes[index]) }
+  claim notes[..count].count(note => note.early > 0)
+    == range_list(0, count).count(note => starts[note] != homes[note])
+
+  if count > 0 {
+    early_notes_are_the_moved_ones(notes, homes, starts, count - 1)
+  }
+}
+
+internal proof fn shifts_are_kept(ladder: Ladder, note_count: Int, less: Percent, more: Percent) {
+  require less <= more
+  claim if ladder.rung(note_count, less) is not none and ladder.rung(note_count, more) is not none {
+    every index, start in ladder.starts(note_count, less) {
+      start == ladder.onsets(note_count)[index] or start == ladder.starts(note_count, more)[index]
+    }
+  } by {
+    more_keeps_every_move(ladder.tree, ladder.pushes, ladder.onsets(note_count), less, more)
+  }
+}
