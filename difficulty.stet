@@ -4,7 +4,7 @@ import ./tree { Position }
 
 // One more note, or one more shift, can take away a rest. Each is worth more than a rest so that
 // the score still rises.
-const rest_points = 1
+pub const rest_points = 1
 const note_points = 2
 const points_per_level_shifted = 3
 

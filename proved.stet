@@ -183,3 +183,13 @@ pub fn ordinary_ladder(meter: Meter, style: Style, edit rng: Rng) -> Ladder {
   proof ordinary_ticks_are_fine_enough(meter, style)
   rhythms.grow(meter, edit rng, style)
 }
+
+// Rule 9, from rung to rung.
+pub proof fn denser_is_harder(ladder: Ladder, fewer: Int, more: Int) {
+  require fewer < more
+  claim if ladder.rung(fewer) is some(sparser) and ladder.rung(more) is some(denser) {
+    sparser.difficulty < denser.difficulty
+  } by {
+    rhythms.straight_scores_rise(ladder, fewer, more)
+  }
+}

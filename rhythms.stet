@@ -2,11 +2,11 @@
 
 pub module
 
-part proofs/rhythms
+part proofs/rhythms, proofs/scores
 
 import random { Rng }
 import ./chance
-import ./difficulty { points }
+import ./difficulty { points, rest_points }
 import ./meter
 import ./notes
 import ./order
@@ -109,6 +109,10 @@ pub fn Ladder.rung(self, note_count: Int, syncopation: Percent = 0) -> Rhythm? {
       == (notes_with_room(@tree, @onsets(note_count)) * syncopation).ceil_div(100)
   }
 
+  claim if result is some(rhythm) {
+    rhythm.difficulty == @score(@onsets(note_count), @starts(note_count, syncopation), note_count)
+  }
+
   if not (1 <= note_count <= @size()) { return none }
 
   homes = @onsets(note_count)
@@ -121,6 +125,8 @@ pub fn Ladder.rung(self, note_count: Int, syncopation: Percent = 0) -> Rhythm? {
   proof early_notes_are_the_moved_ones(notes, homes, starts, notes.size)
   var difficulty = 0
   for index, note in notes {
+    invariant difficulty == @score(homes, starts, index)
+
     difficulty += points(
       @tree.positions[homes[index]],
       @tree.positions[starts[index]],
@@ -165,6 +171,7 @@ pub fn Ladder.rungs(
 fn Ladder.note(self, home: Size, start: Size, next: Size) -> Note {
   require start <= home < next <= @size()
   claim @is_on_grid(result)
+  claim (result.rest > 0) == (@is_detached[home] and start + 1 < next)
 
   stop = if @is_detached[home] { @tree.strongest(start + 1, next) else next } else { next }
   prove tree.leaf_end(@tree.positions, stop - 1, @tree.ticks.per_bar) == @tree.tick(stop)

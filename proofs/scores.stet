@@ -1,0 +1,79 @@
+part of rhythms
+
+// The difficulty of the first `count` notes, if they belong at `homes` and are struck at `starts`.
+spec fn Ladder.score(self, homes: [Size], starts: [Size], count: Int) -> Int {
+  decreases max(count, 0)
+
+  home = homes.get(count - 1) else return 0
+  start = starts.get(count - 1) else return 0
+  next = starts.get(count) else @order.size
+  @score(homes, starts, count - 1) + @points_for(home, start, start + 1 < next)
+}
+
+spec fn Ladder.points_for(self, home: Int, start: Int, has_room_to_rest: Bool) -> Int {
+  if not (0 <= start <= home < @order.size) { return 0 }
+  points(@tree.positions[home], @tree.positions[start], @is_detached[home] and has_room_to_rest)
+}
+
+// The points for the note at `home` on a rung with no syncopation.
+spec fn Ladder.straight_points(self, home: Size, note_count: Int) -> Int {
+  @points_for(home, home, home + 1 < @order.size and not @is_struck(home + 1, note_count))
+}
+
+spec fn Ladder.is_struck(self, position: Int, note_count: Int) -> Bool {
+  any turn, home in @order { turn < note_count and home == position }
+}
+
+proof fn straight_score_is_a_sum(ladder: Ladder, note_count: Positive, count: Int) {
+  spec homes = ladder.onsets(note_count)
+
+  require 0 <= count <= note_count <= ladder.order.size
+
+  claim ladder.score(homes, homes, count)
+    == homes[..count].sum(home => ladder.straight_points(home, note_count))
+
+  if count > 0 {
+    straight_score_is_a_sum(ladder, note_count, count - 1)
+    rises_at_each_step(homes)
+    spec home = homes[count - 1]
+    prove ladder.is_struck(home + 1, note_count) == any other in homes { other == home + 1 }
+    prove ladder.is_struck(home + 1, note_count)
+      == (count < note_count and homes[count] == home + 1)
+  }
+}
+
+// A new note takes away at most one rest, which is that of a note on the position just before it.
+proof fn new_note_costs_one_rest(ladder: Ladder, note_count: Positive, count: Int) {
+  spec homes = ladder.order[..count]
+
+  require 0 <= count <= note_count < ladder.order.size
+
+  claim homes.sum(home => ladder.straight_points(home, note_count))
+    <= homes.sum(home => ladder.straight_points(home, note_count + 1))
+      + if ladder.is_struck(ladder.order[note_count] - 1, count) { rest_points } else { 0 }
+
+  if count > 0 { new_note_costs_one_rest(ladder, note_count, count - 1) }
+}
+
+internal proof fn straight_scores_rise(ladder: Ladder, fewer: Positive, more: Positive) {
+  require fewer < more <= ladder.order.size
+  decreases more
+  claim ladder.score(ladder.onsets(fewer), ladder.onsets(fewer), fewer)
+    < ladder.score(ladder.onsets(more), ladder.onsets(more), more)
+
+  spec below = more - 1
+  if fewer < below { straight_scores_rise(ladder, fewer, below) }
+  straight_score_is_a_sum(ladder, below, below)
+  straight_score_is_a_sum(ladder, more, more)
+  permutation_sum(
+    ladder.onsets(below),
+    ladder.order[..below],
+    home => ladder.straight_points(home, below),
+  )
+  permutation_sum(
+    ladder.onsets(more),
+    ladder.order[..more],
+    home => ladder.straight_points(home, more),
+  )
+  new_note_costs_one_rest(ladder, below, below)
+}
