@@ -193,3 +193,19 @@ pub proof fn denser_is_harder(ladder: Ladder, fewer: Int, more: Int) {
     rhythms.straight_scores_rise(ladder, fewer, more)
   }
 }
+
+// Rule 9, on one rung.
+pub proof fn more_syncopated_is_harder(
+  ladder: Ladder,
+  note_count: Int,
+  less: Percent,
+  more: Percent,
+) {
+  require less <= more
+  claim if ladder.rung(note_count, less) is some(milder)
+      and ladder.rung(note_count, more) is some(bolder) {
+    milder == bolder or milder.difficulty < bolder.difficulty
+  }
+
+  rhythms.syncopated_scores_rise(ladder, note_count, less, more)
+}

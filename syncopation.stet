@@ -3,7 +3,7 @@
 
 import random { Rng }
 import ./chance { Percent, happens }
-import ./tree { Tree }
+import ./tree { Tree, is_run_up }
 
 // How the note at one position would be shifted. These are drawn once for the whole ladder, so that
 // neighboring rungs tend to shift the same notes in the same way.
@@ -34,7 +34,8 @@ pub fn choose_pushes(tree: Tree, edit rng: Rng) -> List<Push> {
 // Whether the push only crosses weaker positions, and moves the note if there's one just ahead of
 // it.
 pub spec fn Push.suits(self, tree: Tree, home: Int) -> Bool {
-  tree.leads_up_to(@earliest, home) and (@earliest < home or not tree.leads_up_to(home - 1, home))
+  is_run_up(tree.positions, @earliest, home)
+    and (@earliest < home or not is_run_up(tree.positions, home - 1, home))
 }
 
 // Returns where each note starts, once this share of those that have room have been shifted. The
@@ -46,7 +47,7 @@ pub fn anticipate(tree: Tree, pushes: [Push], homes: [Size], amount: Percent) ->
     start == homes[index] or (amount > 0 and index > 0 and homes[index - 1] < start < homes[index])
   }
 
-  claim every index, start in result { tree.leads_up_to(start, homes[index]) }
+  claim every index, start in result { is_run_up(tree.positions, start, homes[index]) }
   claim range_list(0, homes.size).count(note => result[note] != homes[note])
     == (notes_with_room(tree, homes) * amount).ceil_div(100)
   claim are_made(first_share(possible_moves(tree, pushes, homes), amount), homes, result)
@@ -79,13 +80,15 @@ fn possible_moves(tree: Tree, pushes: [Push], homes: [Size]) -> List<Move> {
   proved require can_anticipate(tree, pushes, homes)
   claim result.size == notes_with_room(tree, homes) and result.all_distinct(move => move.note)
   claim every move in result {
-    move.stays_between(homes) and tree.leads_up_to(move.to, homes[move.note])
+    move.stays_between(homes) and is_run_up(tree.positions, move.to, homes[move.note])
   }
 
   var moves = List<Move>()
   for note in 1..homes.size {
     invariant every move in moves {
-      move.stays_between(homes) and tree.leads_up_to(move.to, homes[move.note]) and move.note < note
+      move.stays_between(homes)
+        and is_run_up(tree.positions, move.to, homes[move.note])
+        and move.note < note
     }
 
     invariant moves.all_distinct(move => move.note)
@@ -111,7 +114,7 @@ pub spec fn can_anticipate(tree: Tree, pushes: [Push], homes: [Size]) -> Bool {
 spec fn has_room(tree: Tree, homes: [Size], note: Int) -> Bool {
   0 < note < homes.size
     and homes[note - 1] + 1 < homes[note]
-    and tree.leads_up_to(homes[note] - 1, homes[note])
+    and is_run_up(tree.positions, homes[note] - 1, homes[note])
 }
 
 pub spec fn notes_with_room(tree: Tree, homes: [Size]) -> Int {

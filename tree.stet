@@ -20,6 +20,7 @@ pub data Position {
 pub type Tree { pub readonly positions: List<Position>, pub readonly ticks: Ticks }
   claim @positions.size >= 1 and @positions[0].tick == 0
   claim is_spaced(@positions, 0, @ticks.per_bar, @ticks.shortest)
+  claim run_ups_take_effort(@positions)
 
 // Whether the positions are in order from `first` on, each at least `gap` before the next and
 // `end`.
@@ -131,11 +132,14 @@ pub fn Tree.grow(meter: Meter, subdivisions: [Subdivision], ticks: Ticks, edit r
     invariant positions.size >= 1 and positions[0].tick == 0
     invariant is_spaced(positions, 0, ticks.per_bar, ticks.shortest)
     invariant is_exact(positions, ticks.per_bar, subdivisions, ticks)
+    invariant run_ups_take_effort(positions) and beats_take_no_effort(positions, ticks)
 
     var finer = List<Position>()
     for index, start in positions {
       invariant is_spaced(finer, 0, (positions.get(index) else barline).tick, ticks.shortest)
       invariant is_exact(finer, (positions.get(index) else barline).tick, subdivisions, ticks)
+      invariant run_ups_take_effort(finer + positions[index..])
+        and beats_take_no_effort(finer, ticks)
       invariant finer.size >= index
       invariant finer.size > index or every leaf in 0..index {
         is_final(
@@ -161,6 +165,8 @@ pub fn Tree.grow(meter: Meter, subdivisions: [Subdivision], ticks: Ticks, edit r
       }
 
       proof exact_leaves_join(finer, [start] + cuts, end.tick, subdivisions, ticks)
+      prove finer + positions[index..] == finer + [start] + positions[index + 1..]
+      proof cuts_keep_efforts(finer + [start], cuts, positions[index + 1..])
       finer.push(start)
       finer.append(cuts)
     }
@@ -176,7 +182,7 @@ fn cuts_at_beats(start: Int, end: Int, meter: Meter, ticks: Ticks) -> List<Posit
   proved require 0 <= start and start + ticks.per_beat < end <= meter.depths.size * ticks.per_beat
   proved require start % ticks.per_beat == 0 and end % ticks.per_beat == 0
   claim is_spaced(result, start + ticks.shortest, end, ticks.shortest)
-  claim every cut in result { cut.tick % ticks.per_beat == 0 }
+  claim every cut in result { cut.tick % ticks.per_beat == 0 and cut.effort == 0 }
   claim if result.is_empty() {
     has_short_part(start / ticks.per_beat, end / ticks.per_beat, meter, ticks)
   }
@@ -225,6 +231,14 @@ fn subdivide(
   proved require is_exact_leaf(start.tick, end.tick, subdivisions, ticks)
   claim is_spaced(result, start.tick + ticks.shortest, end.tick, ticks.shortest)
   claim is_exact([start] + result, end.tick, subdivisions, ticks)
+  claim every cut in result {
+    cut.depth == result[0].depth and cut.depth > start.depth and cut.effort >= end.effort
+  }
+
+  claim every cut in result { cut.tick % ticks.per_beat != 0 } by {
+    part_has_no_beat_inside(start.tick, end.tick, cut.tick, subdivisions, ticks)
+  }
+
   claim if result.is_empty() {
     every parts in subdivisions { (end.tick - start.tick) / parts < ticks.shortest }
   }
@@ -276,7 +290,17 @@ pub fn Tree.strongest(self, from: Size, to: Size) -> Size? {
 }
 
 // Whether every position from `from` up to `home` is weaker than `home`.
-pub spec fn Tree.leads_up_to(self, from: Int, home: Int) -> Bool {
-  0 <= from <= home < @positions.size
-    and every index in from..home { @positions[index].depth > @positions[home].depth }
+pub spec fn is_run_up(positions: [Position], from: Int, home: Int) -> Bool {
+  0 <= from <= home < positions.size
+    and every index in from..home { positions[index].depth > positions[home].depth }
+}
+
+// Whether a position that leads up to a stronger one is always at least as hard to find.
+pub spec fn run_ups_take_effort(positions: [Position]) -> Bool {
+  opaque
+  every home in 0..positions.size {
+    every from in 0..home {
+      if is_run_up(positions, from, home) { positions[from].effort >= positions[home].effort }
+    }
+  }
 }

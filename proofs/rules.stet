@@ -4,7 +4,6 @@ proof fn part_is_counted(length: Int, subdivisions: [Subdivision], per_beat: Int
   require is_part_of_beat(length, subdivisions, per_beat),
     counts_every_part(per_beat, 1, subdivisions, most_parts)
   decreases max(per_beat - length, 0)
-  claim per_beat % length == 0
   claim if per_beat / length <= most_parts {
     counts_every_part(per_beat, per_beat / length, subdivisions, most_parts)
   }
@@ -14,6 +13,7 @@ proof fn part_is_counted(length: Int, subdivisions: [Subdivision], per_beat: Int
   } else if subdivisions.first_where(
     parts => is_part_of_beat(length * parts, subdivisions, per_beat)
   ) is some(parts) {
+    tree.part_divides_beat(length * parts, subdivisions, per_beat)
     part_is_counted(length * parts, subdivisions, per_beat, most_parts)
     division_is_unique(per_beat, length, per_beat / (length * parts) * parts, 0)
   }
@@ -58,6 +58,7 @@ proof fn long_enough_parts_fit(
   if length * denominator >= parts * numerator * ticks.per_whole {
     spec most_parts = denominator / numerator / meter.unit
     spec in_beat = ticks.per_beat / length
+    tree.part_divides_beat(length, style.subdivisions, ticks.per_beat)
     part_is_counted(length, style.subdivisions, ticks.per_beat, most_parts)
     prove ticks.per_beat == length * in_beat
     prove denominator >= in_beat * parts * meter.unit * numerator

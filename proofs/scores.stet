@@ -77,3 +77,55 @@ internal proof fn straight_scores_rise(ladder: Ladder, fewer: Positive, more: Po
   )
   new_note_costs_one_rest(ladder, below, below)
 }
+
+// A new shift earns more than the one rest that it can take from the note before it.
+proof fn new_shifts_add_points(
+  ladder: Ladder,
+  homes: [Size],
+  milder: [Size],
+  bolder: [Size],
+  count: Int,
+) {
+  spec gain = ladder.score(homes, bolder, count) - ladder.score(homes, milder, count)
+  spec owed = if milder.get(count) == bolder.get(count) { 0 } else { rest_points }
+
+  require 0 <= count <= homes.size, milder.size == homes.size, bolder.size == homes.size
+  require every note, start in milder { start == homes[note] or start == bolder[note] }
+  require every note, start in bolder { tree.is_run_up(ladder.tree.positions, start, homes[note]) }
+
+  claim gain + owed >= 0
+  claim gain + owed > 0 or every note in 0..count { milder[note] == bolder[note] }
+
+  if count > 0 {
+    new_shifts_add_points(ladder, homes, milder, bolder, count - 1)
+    prove ladder.tree.positions[bolder[count - 1]].effort
+      >= ladder.tree.positions[homes[count - 1]].effort
+  }
+}
+
+internal proof fn syncopated_scores_rise(
+  ladder: Ladder,
+  note_count: Int,
+  less: Percent,
+  more: Percent,
+) {
+  require less <= more
+  claim if ladder.rung(note_count, less) is some(milder)
+      and ladder.rung(note_count, more) is some(bolder) {
+    milder == bolder or milder.difficulty < bolder.difficulty
+  }
+
+  if ladder.rung(note_count, less) is some(milder)
+      and ladder.rung(note_count, more) is some(bolder) {
+    shifts_are_kept(ladder, note_count, less, more)
+    new_shifts_add_points(
+      ladder,
+      ladder.onsets(note_count),
+      ladder.starts(note_count, less),
+      ladder.starts(note_count, more),
+      note_count,
+    )
+    prove milder.difficulty < bolder.difficulty
+      or ladder.starts(note_count, less) == ladder.starts(note_count, more)
+  }
+}

@@ -1,6 +1,6 @@
 part of timing
 
-proof fn divides_in_turn(factor: Int, middle: Int, multiple: Int) {
+internal proof fn divides_in_turn(factor: Int, middle: Int, multiple: Int) {
   require factor >= 1, middle >= 1, multiple >= 0, middle % factor == 0, multiple % middle == 0
   claim multiple % factor == 0
 

@@ -62,3 +62,74 @@ proof fn exact_leaves_join(
   require is_exact(right, end, subdivisions, ticks)
   claim is_exact(left + right, end, subdivisions, ticks)
 }
+
+internal proof fn part_divides_beat(length: Int, subdivisions: [Subdivision], per_beat: Int) {
+  require is_part_of_beat(length, subdivisions, per_beat)
+  decreases max(per_beat - length, 0)
+  claim per_beat % length == 0
+
+  if length == per_beat {
+    division_is_unique(per_beat, length, 1, 0)
+  } else if subdivisions.first_where(
+    parts => is_part_of_beat(length * parts, subdivisions, per_beat)
+  ) is some(parts) {
+    part_divides_beat(length * parts, subdivisions, per_beat)
+    division_is_unique(per_beat, length, per_beat / (length * parts) * parts, 0)
+  }
+}
+
+proof fn part_has_no_beat_inside(
+  start: Int,
+  end: Int,
+  tick: Int,
+  subdivisions: [Subdivision],
+  ticks: Ticks,
+) {
+  require 0 <= start < tick < end <= start + ticks.per_beat,
+    is_exact_leaf(start, end, subdivisions, ticks)
+  claim tick % ticks.per_beat != 0
+
+  spec length = end - start
+  part_divides_beat(length, subdivisions, ticks.per_beat)
+  division_is_unique(tick, length, start / length, tick - start)
+  if tick % ticks.per_beat == 0 { timing.divides_in_turn(length, ticks.per_beat, tick) }
+}
+
+spec fn beats_take_no_effort(positions: [Position], ticks: Ticks) -> Bool {
+  every position in positions { position.tick % ticks.per_beat != 0 or position.effort == 0 }
+}
+
+proof fn cuts_keep_efforts(left: [Position], cuts: [Position], right: [Position]) {
+  spec whole = left + cuts + right
+
+  require left.size >= 1, run_ups_take_effort(left + right)
+  require every cut in cuts { cut.effort == 0 } or every cut in cuts {
+    cut.depth == cuts[0].depth and cut.depth > left[left.size - 1].depth
+  }
+
+  require right.is_empty() or every cut in cuts { cut.effort >= right[0].effort }
+
+  claim run_ups_take_effort(whole)
+
+  prove every home in 0..whole.size {
+    every from in 0..home {
+      if is_run_up(whole, from, home) { whole[from].effort >= whole[home].effort }
+    }
+  } by {
+    if home < left.size {
+      prove is_run_up(left + right, from, home)
+    } else if home < left.size + cuts.size {
+      prove whole[home - 1].depth > whole[home].depth
+    } else {
+      spec old_from = if from < left.size { from } else { max(from - cuts.size, left.size) }
+      prove every index in old_from..home - cuts.size {
+        (left + right)[index].depth > whole[home].depth
+      } by {
+        prove (left + right)[index]
+          == whole[if index < left.size { index } else { index + cuts.size }]
+      }
+
+      prove is_run_up(left + right, old_from, home - cuts.size)
+    }
+  }
+}
