@@ -2,6 +2,8 @@
 
 pub module
 
+must terminate
+
 part proofs/rhythms, proofs/scores
 
 import random { Rng }

@@ -176,6 +176,8 @@ fn ticks_per_beat(subdivisions: [Subdivision], most_parts: Int) -> Positive {
   var ticks: Positive = 1, seen = Set<Positive>(), waiting: List<Positive> = [1]
   spec var done = List<Positive>()
   while waiting.pop() is some(parts) {
+    // A number only waits when it's first seen.
+    decreases Int.max_value() - seen.size + waiting.size
     invariant every other: Positive {
       if counts_every_part(other, 1, subdivisions, most_parts) { other % ticks == 0 }
     }
@@ -194,8 +196,7 @@ fn ticks_per_beat(subdivisions: [Subdivision], most_parts: Int) -> Positive {
       invariant every counted in done { leads_only_to(seen, counted, subdivisions, most_parts) }
       invariant leads_only_to(seen, parts, subdivisions[..index], most_parts)
 
-      if subdivision <= most_parts / parts and not seen.has(parts * subdivision) {
-        seen.add(parts * subdivision)
+      if subdivision <= most_parts / parts and seen.add(parts * subdivision) {
         waiting.push(parts * subdivision)
       }
     }

@@ -129,6 +129,8 @@ pub fn Tree.grow(meter: Meter, subdivisions: [Subdivision], ticks: Ticks, edit r
   var positions: List<Position> = [Position { tick: 0, depth: 0 }]
   proof beats_are_exact(0, meter.depths.size, subdivisions, ticks)
   loop {
+    // Each pass but the last adds a position.
+    decreases Int.max_value() - positions.size
     invariant positions.size >= 1 and positions[0].tick == 0
     invariant is_spaced(positions, 0, ticks.per_bar, ticks.shortest)
     invariant is_exact(positions, ticks.per_bar, subdivisions, ticks)
