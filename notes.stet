@@ -1,6 +1,6 @@
 // A finished bar, as its player sees it.
 
-import ./timing { Ticks }
+import ./timing { Ticks, fraction_text }
 
 // Times are in ticks.
 pub data Note {
@@ -24,8 +24,8 @@ Rhythm is Shown {
     var words = List<Text>()
     for note in @notes {
       mark = if note.early > 0 { "<" } else { "" }
-      words.push("{mark}{@ticks.fraction(note.length)}")
-      if note.rest > 0 { words.push("({@ticks.fraction(note.rest)})") }
+      words.push("{mark}{fraction_text(note.length, @ticks.per_whole)}")
+      if note.rest > 0 { words.push("({fraction_text(note.rest, @ticks.per_whole)})") }
     }
 
     words.join(" ")

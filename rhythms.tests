@@ -216,3 +216,11 @@ test "with any mix of subdivisions and no ties, strong positions get their notes
     expect covered.all(depths => depths[1..].all(depth => depth >= weakest_struck))
   }
 }
+
+// A Rhythm's fields are public, so a caller can put any numbers in them.
+test "a rhythm that a caller has edited still prints" {
+  var rhythm = ladder_of(Meter(2, 4)).rung(2) else panic("no such rung")
+  rhythm.notes[0].length -= 6
+  rhythm.notes[1].length = Int.min_value()
+  expect "{rhythm}" == "-1/8 -576460752303423488"
+}

@@ -15,8 +15,17 @@ pub type Fraction { pub readonly numerator: Int, pub readonly denominator: Posit
 Fraction is Equal
 
 Fraction is Shown {
-  fn text(self) -> Text {
-    if @denominator == 1 { "{@numerator}" } else { "{@numerator}/{@denominator}" }
+  fn text(self) -> Text { fraction_text(@numerator, @denominator) }
+}
+
+// Writes a fraction in lowest terms, even if it's negative.
+internal fn fraction_text(numerator: Int, denominator: Positive) -> Text {
+  // `gcd` doesn't take the lowest Int, but a remainder has the same common divisors.
+  common = (numerator % denominator).gcd(denominator)
+  if common == denominator {
+    "{numerator / common}"
+  } else {
+    "{numerator / common}/{denominator / common}"
   }
 }
 
