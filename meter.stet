@@ -19,7 +19,11 @@ MeterProblem is Shown {
 // A beat is what the time signature counts, so 6/8 has six, and its unit is 8. Each beat has a
 // depth, which is 0 for the downbeat, 1 for the next strongest beats, and so on.
 pub type Meter { pub readonly depths: List<Size>, pub readonly unit: Positive }
-  claim @depths.size >= 1
+  where depths.size >= 1
+  claim every depth in @depths { depth <= deepest_beat }
+
+// There are only this many accents, and no time signature has as many levels.
+internal const deepest_beat = 256
 
 Meter is Equal
 
@@ -50,6 +54,7 @@ pub fn Meter.accented(accents: [Accent], unit: Positive) -> Meter fails MeterPro
   if accents[1..].any(accent => accent >= downbeat) { fail MeterProblem.weak_downbeat }
 
   in_use = Set.of(accents)
+  proof pigeonhole_in_range(in_use.keys(), accent => accent, 0, deepest_beat)
   Meter { depths: accents.map(accent => in_use.count(other => other > accent)), unit }
 }
 
@@ -65,6 +70,7 @@ fn one_group(beats: Positive) -> List<Size> { List.filled_by(beats, beat => min(
 fn usual_depths(beats: Positive) -> List<Size> {
   decreases beats
   claim result.size == beats
+  claim every depth in result { depth < 63 and (1 << depth) <= beats }
 
   if beats <= 3 { return one_group(beats) }
 
@@ -77,7 +83,9 @@ fn usual_depths(beats: Positive) -> List<Size> {
 // Returns the depth of every beat, given that of the first beat in each group.
 fn fill_groups(groups: [Positive], first_depths: [Size]) -> List<Size> {
   require first_depths.size == groups.size
-  claim result.size == groups.sum()
+  proved require every depth in first_depths { depth < deepest_beat }
+  claim result.size == groups.sum() and result.size >= groups.size
+  claim every depth in result { depth <= deepest_of(first_depths) + 1 }
 
   weak = deepest_of(first_depths) + 1
   var depths = List<Size>()

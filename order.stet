@@ -9,6 +9,11 @@ type Turn { round: Int, lot: u64 }
 
 Turn is Ordered
 
+// Positions that share a turn are taken strongest first, and then by their own lots.
+type Queued { turn: Turn, depth: Size, lot: u64, index: Size }
+
+Queued is Ordered
+
 // Returns the index of every position, strongest first apart from ties. A tied position has no note
 // at first, so the note before it is held across, as a dotted quarter is held across beat 2.
 pub fn strongest_first(positions: [Position], ties: Percent, edit rng: Rng) -> List<Size> {
@@ -30,12 +35,23 @@ pub fn strongest_first(positions: [Position], ties: Percent, edit rng: Rng) -> L
     turns[index] = max(turns[index], turns[following])
   }
 
-  downbeat_then_sorted(positions.size, index => (turns[index], positions[index].depth, lots[index]))
+  var queue = List.filled_by(positions.size, index => Queued {
+    turn: turns[index],
+    depth: positions[index].depth,
+    lot: lots[index],
+    index,
+  })
+
+  // The downbeat always comes first.
+  queue[1..].sort()
+  queue.map(queued => queued.index)
 }
 
 // A tie is heard only if a weaker note comes to end it. So the cuts in a part that begins with a
 // tie are never tied themselves, or else tying everything would sound like tying nothing.
 fn choose_ties(positions: [Position], ties: Percent, edit rng: Rng) -> List<Bool> {
+  claim result.size == positions.size
+
   var tied = List.filled(positions.size, false)
   for (index, part_start) in last_stronger(positions, :forward) {
     tied[index] = happens(ties, edit rng) and not tied[part_start]
@@ -48,6 +64,8 @@ type Direction = forward | backward
 
 // Walks through the bar, and pairs each position with the last stronger one that it passed, if any.
 fn last_stronger(positions: [Position], direction: Direction) -> List<(Size, Size)> {
+  claim result.all(pair => pair.0 < positions.size and pair.1 < positions.size)
+
   var pairs = List<(Size, Size)>(), passed = List<Size>()
   for step in 0..positions.size {
     index = if direction is :forward { step } else { positions.size - 1 - step }
@@ -60,14 +78,6 @@ fn last_stronger(positions: [Position], direction: Direction) -> List<(Size, Siz
   }
 
   pairs
-}
-
-fn downbeat_then_sorted<Key: Ordered>(size: Size, key: fn(Size) -> Key) -> List<Size> {
-  require size >= 1
-
-  var order: List<Size> = List.filled_by(size, index => index)
-  order[1..].sort_by(key)
-  order
 }
 
 // Whether `order` has each index below `size` once, and begins with the downbeat's.

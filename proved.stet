@@ -29,6 +29,9 @@ pub fn any_rung(
 
   rhythm = try rhythms.grow(meter, edit rng, style).rung(note_count, syncopation)
   proof time_adds_up(rhythm, rhythm.notes.size)
+
+  // Without this step, the search only sometimes finds the proof.
+  proof minimum_is_met(rhythm, style)
   rhythm
 }
 

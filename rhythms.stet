@@ -2,6 +2,7 @@
 
 pub module
 
+must only panic explicitly
 must terminate
 
 part proofs/rhythms, proofs/scores
@@ -46,6 +47,7 @@ pub type Ladder { tree: Tree, order: List<Size>, is_detached: List<Bool>, pushes
   claim every home, push in @pushes { push.suits(@tree, home) }
 
 pub fn grow(meter: Meter, edit rng: Rng, style: Style = Style {}) -> Ladder fails TimingProblem {
+  claim never panics
   claim (fails :zero_minimum) == (style.shortest.numerator == 0)
   claim if fails :bar_too_short { not timing.fits_in_bar(style.shortest, meter) }
   claim if fails :too_many_ticks {
@@ -65,11 +67,16 @@ pub fn grow(meter: Meter, edit rng: Rng, style: Style = Style {}) -> Ladder fail
 }
 
 // The number of rungs, which is also the number of notes in the densest.
-pub fn Ladder.size(self) -> Positive { @order.size }
+pub fn Ladder.size(self) -> Positive {
+  claim result == @tree.positions.size
+
+  @order.size
+}
 
 // Returns the rhythm that has this many notes, or none if that isn't from 1 to `size()`.
 // `syncopation` is the share of its notes that come early, out of those that have room to.
 pub fn Ladder.rung(self, note_count: Int, syncopation: Percent = 0) -> Rhythm? {
+  claim never panics except [too_large_to_score]
   claim (result is not none) == (1 <= note_count <= @size())
   claim if result is some(rhythm) {
     rhythm.notes.size == note_count
@@ -128,15 +135,24 @@ pub fn Ladder.rung(self, note_count: Int, syncopation: Percent = 0) -> Rhythm? {
   var difficulty = 0
   for index, note in notes {
     invariant difficulty == @score(homes, starts, index)
+    invariant 0 <= difficulty and (@size() > safe_size or difficulty <= 5 * safe_size * index)
 
-    difficulty += points(
-      @tree.positions[homes[index]],
-      @tree.positions[starts[index]],
-      note.rest > 0,
-    )
+    earned = points(@tree.positions[homes[index]], @tree.positions[starts[index]], note.rest > 0)
+
+    difficulty = difficulty.checked_add(earned) else too_large_to_score(@size())
   }
 
   Rhythm { notes, ticks: @tree.ticks, difficulty }
+}
+
+const safe_size = 1_000_000_000
+
+// The difficulty can grow as the square of a ladder's size, so it's only proved to fit in an Int up
+// to `safe_size`.
+fn too_large_to_score(size: Positive) -> never {
+  proved require size > safe_size
+
+  panic("the difficulty doesn't fit in 64 bits")
 }
 
 // Returns the rungs from the sparsest to the densest. If there are more than `at_most`, it picks
@@ -146,6 +162,7 @@ pub fn Ladder.rungs(
   syncopation: Percent = 0,
   at_most: Positive = Int.max_value(),
 ) -> List<Rhythm> {
+  claim never panics except [too_large_to_score]
   claim result.size == min(at_most, @size())
   claim every rhythm in result { @rung(rhythm.notes.size, syncopation) == some(rhythm) }
   claim result[0].notes.size == 1
@@ -164,7 +181,7 @@ pub fn Ladder.rungs(
   count = min(at_most, @size())
   List.filled_by(count, step => {
     added = (@size() - 1).mul_div(step, max(count - 1, 1), :floor) else never
-    @rung(1 + added, syncopation) else panic("every step is on the ladder")
+    @rung(1 + added, syncopation) else never
   })
 }
 

@@ -4,7 +4,7 @@
 part proofs/tree
 
 import random { Rng }
-import ./meter { Meter }
+import ./meter { Meter, deepest_beat }
 import ./timing { Subdivision, Ticks, splits_evenly }
 
 // A place where a note may begin.
@@ -21,6 +21,7 @@ pub type Tree { pub readonly positions: List<Position>, pub readonly ticks: Tick
   claim @positions.size >= 1 and @positions[0].tick == 0
   claim is_spaced(@positions, 0, @ticks.per_bar, @ticks.shortest)
   claim run_ups_take_effort(@positions)
+  claim is_bounded(@positions, @positions.size)
 
 // Whether the positions are in order from `first` on, each at least `gap` before the next and
 // `end`.
@@ -135,6 +136,7 @@ pub fn Tree.grow(meter: Meter, subdivisions: [Subdivision], ticks: Ticks, edit r
     invariant is_spaced(positions, 0, ticks.per_bar, ticks.shortest)
     invariant is_exact(positions, ticks.per_bar, subdivisions, ticks)
     invariant run_ups_take_effort(positions) and beats_take_no_effort(positions, ticks)
+    invariant is_bounded(positions, positions.size)
 
     var finer = List<Position>()
     for index, start in positions {
@@ -142,7 +144,7 @@ pub fn Tree.grow(meter: Meter, subdivisions: [Subdivision], ticks: Ticks, edit r
       invariant is_exact(finer, (positions.get(index) else barline).tick, subdivisions, ticks)
       invariant run_ups_take_effort(finer + positions[index..])
         and beats_take_no_effort(finer, ticks)
-      invariant finer.size >= index
+      invariant finer.size >= index and is_bounded(finer, positions.size + finer.size - index)
       invariant finer.size > index or every leaf in 0..index {
         is_final(
           positions[leaf].tick,
@@ -194,7 +196,7 @@ fn cuts_at_beats(start: Int, end: Int, meter: Meter, ticks: Ticks) -> List<Posit
   prove first + 1 < last <= meter.depths.size
   first_inside = start / ticks.per_beat + 1
   inside = meter.depths[first_inside..end / ticks.per_beat]
-  strongest = inside.min() else panic("a group has at least two beats")
+  strongest = inside.min() else never
   var cuts = List<Position>(), previous = start
   spec var previous_beat = first
   for offset, depth in inside {
@@ -230,11 +232,14 @@ fn subdivide(
   edit rng: Rng,
 ) -> List<Position> {
   proved require 0 <= start.tick and end.tick - start.tick <= ticks.per_beat
+  proved require max(weakest_beat, max(start.depth, end.depth)) < Size.largest()
+  proved require max(start.effort, end.effort) <= Size.max_items()
   proved require is_exact_leaf(start.tick, end.tick, subdivisions, ticks)
   claim is_spaced(result, start.tick + ticks.shortest, end.tick, ticks.shortest)
   claim is_exact([start] + result, end.tick, subdivisions, ticks)
   claim every cut in result {
-    cut.depth == result[0].depth and cut.depth > start.depth and cut.effort >= end.effort
+    cut.depth == max(weakest_beat, max(start.depth, end.depth)) + 1
+      and cut.effort == max(start.effort, end.effort) + result.size
   }
 
   claim every cut in result { cut.tick % ticks.per_beat != 0 } by {
@@ -266,12 +271,19 @@ fn subdivide(
 
   // At least one end of a part was made by the split above it.
   depth = max(weakest_beat, max(start.depth, end.depth)) + 1
-  effort = max(start.effort, end.effort) + parts - 1
-  List.filled_by(parts - 1, cut => Position { tick: start.tick + (cut + 1) * step, depth, effort })
+  var cuts =
+    List.filled_by(parts - 1, cut => Position { tick: start.tick + (cut + 1) * step, depth })
+
+  // Counting the cuts that were made can't overflow, as adding any `parts` at all could.
+  effort = max(start.effort, end.effort) + cuts.size
+  for edit cut in cuts { cut.effort = effort }
+  cuts
 }
 
 // The tick at which a position begins. The one after the last is the barline.
 pub fn Tree.tick(self, index: Size) -> Int {
+  require index <= @positions.size
+
   if index == @positions.size { @ticks.per_bar } else { @positions[index].tick }
 }
 
@@ -304,5 +316,12 @@ pub spec fn run_ups_take_effort(positions: [Position]) -> Bool {
     every from in 0..home {
       if is_run_up(positions, from, home) { positions[from].effort >= positions[home].effort }
     }
+  }
+}
+
+// Whether no depth or effort is more than this many cuts could have made it.
+spec fn is_bounded(positions: [Position], cuts: Int) -> Bool {
+  every position in positions {
+    position.depth <= deepest_beat + cuts and position.effort <= cuts
   }
 }

@@ -97,3 +97,11 @@ proof fn ordinary_ticks_count_every_part(parts: Int, subdivisions: [Subdivision]
     ordinary_ticks_count_every_part(parts * subdivision, subdivisions, most_parts)
   }
 }
+
+proof fn minimum_is_met(rhythm: Rhythm, style: Style) {
+  require rhythm.has_nothing_too_short(), is_long_enough(rhythm.ticks.shortest, rhythm, style)
+  claim every note in rhythm.notes {
+    is_long_enough(note.length, rhythm, style)
+      and (note.rest == 0 or is_long_enough(note.rest, rhythm, style))
+  }
+}
