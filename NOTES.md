@@ -16,6 +16,7 @@
 7. The same meter, style and random numbers give me the same ladder.
 8. A meter and a style are refused only if the minimum is zero or longer than the bar, or if exact timings wouldn't fit in 64 bits. Otherwise the ladder runs from one note up to a bar that can't be split further.
 9. Before syncopation, a denser rung scores higher. On one rung, more syncopation scores higher, unless it changes nothing.
+10. Without ties or syncopation, no position has a note while a stronger one has none.
 
 ## Other rules that a user would notice
 - If any part of a group of beats would be shorter than the minimum, the group isn't split at all. With a minimum of 1/2, a bar of 3/4 has one rung.

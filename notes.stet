@@ -1,6 +1,7 @@
 // A finished bar, as its player sees it.
 
 import ./timing { Ticks, fraction_text }
+import ./tree { Position }
 
 // Times are in ticks.
 pub data Note {
@@ -54,4 +55,26 @@ pub spec fn Rhythm.keeps_notes_apart(self) -> Bool {
   (every note in @notes { note.early >= 0 }) and every index in 1..@notes.size {
     @notes[index - 1].start + @notes[index - 1].early < @notes[index].start
   }
+}
+
+// A note is syncopated if a position that's stronger than its own goes by before the next note.
+internal spec fn Note.is_syncopated(self, positions: [Position]) -> Bool {
+  any own in positions {
+    own.tick == @start and any passed in positions {
+      @start < passed.tick < @start + @length + @rest and passed.depth < own.depth
+    }
+  }
+}
+
+// Whether each position that's stronger than one with a note has a note too.
+internal spec fn Rhythm.strikes_strongest(self, positions: [Position]) -> Bool {
+  every weaker in positions {
+    every stronger in positions {
+      if stronger.depth < weaker.depth and @strikes(weaker) { @strikes(stronger) }
+    }
+  }
+}
+
+internal spec fn Rhythm.strikes(self, position: Position) -> Bool {
+  any note in @notes { note.start == position.tick }
 }

@@ -91,6 +91,18 @@ pub proof fn shifts_never_collide(ladder: Ladder, note_count: Int, syncopation: 
   }
 }
 
+// Rule 5. Ties and rests never make a syncopation, and a shift always does.
+pub proof fn syncopated_exactly_if_shifted(ladder: Ladder, note_count: Int, syncopation: Percent) {
+  claim if ladder.rung(note_count, syncopation) is some(rhythm) {
+    every note in rhythm.notes {
+      note.is_syncopated(ladder.positions()) == (note.early > 0)
+        and (syncopation > 0 or note.early == 0)
+    }
+  }
+
+  rhythms.only_shifts_syncopate(ladder, note_count, syncopation)
+}
+
 // Rule 5. Each note that's shifted is still shifted, and as far, when more is asked for.
 pub proof fn more_syncopation_keeps_every_shift(
   ladder: Ladder,
@@ -211,4 +223,23 @@ pub proof fn more_syncopated_is_harder(
   }
 
   rhythms.syncopated_scores_rise(ladder, note_count, less, more)
+}
+
+// Rule 10.
+pub fn untied_ladder(meter: Meter, style: Style, edit rng: Rng) -> Ladder {
+  proved require style.ties == 0
+  claim if succeeds {
+    every note_count: Int {
+      if result.rung(note_count) is some(rhythm) { rhythm.strikes_strongest(result.positions()) }
+    }
+  }
+
+  ladder = rhythms.grow(meter, edit rng, style)
+  prove every note_count: Int {
+    if ladder.rung(note_count) is some(rhythm) { rhythm.strikes_strongest(ladder.positions()) }
+  } by {
+    rhythms.rung_strikes_strongest(ladder, note_count)
+  }
+
+  ladder
 }

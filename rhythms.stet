@@ -5,7 +5,7 @@ pub module
 must only panic explicitly
 must terminate
 
-part proofs/rhythms, proofs/scores
+part proofs/rhythms, proofs/scores, proofs/strength
 
 import random { Rng }
 import ./chance
@@ -15,7 +15,7 @@ import ./notes
 import ./order
 import ./syncopation { Push, anticipate, choose_pushes, more_keeps_every_move, notes_with_room }
 import ./timing
-import ./tree { Tree }
+import ./tree { Position, Tree }
 
 pub type Percent = chance.Percent
 pub type Meter = meter.Meter
@@ -43,6 +43,7 @@ pub data Style {
 // so a rung is the same whenever it's asked for.
 pub type Ladder { tree: Tree, order: List<Size>, is_detached: List<Bool>, pushes: List<Push> }
   claim order.is_order_of(@order, @tree.positions.size)
+  claim order.waits_for_stronger(@order, @tree.positions)
   claim @is_detached.size == @order.size and @pushes.size == @order.size
   claim every home, push in @pushes { push.suits(@tree, home) }
 
@@ -236,3 +237,6 @@ spec fn Ladder.is_on_grid(self, note: Note) -> Bool {
       tree.leaf_end(@tree.positions, leaf, @tree.ticks.per_bar) == note.start + note.length
     }
 }
+
+// Every place where a note may begin, for the claims in proved.stet.
+internal spec fn Ladder.positions(self) -> [Position] { @tree.positions }

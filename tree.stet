@@ -18,7 +18,7 @@ pub data Position {
 
 // The tree is kept as the start of each leaf, from left to right. The depths give its shape.
 pub type Tree { pub readonly positions: List<Position>, pub readonly ticks: Ticks }
-  claim @positions.size >= 1 and @positions[0].tick == 0
+  claim @positions.size >= 1 and @positions[0].tick == 0 and @positions[0].depth == 0
   claim is_spaced(@positions, 0, @ticks.per_bar, @ticks.shortest)
   claim run_ups_take_effort(@positions)
   claim is_bounded(@positions, @positions.size)
@@ -132,7 +132,7 @@ pub fn Tree.grow(meter: Meter, subdivisions: [Subdivision], ticks: Ticks, edit r
   loop {
     // Each pass but the last adds a position.
     decreases Int.max_value() - positions.size
-    invariant positions.size >= 1 and positions[0].tick == 0
+    invariant positions.size >= 1 and positions[0].tick == 0 and positions[0].depth == 0
     invariant is_spaced(positions, 0, ticks.per_bar, ticks.shortest)
     invariant is_exact(positions, ticks.per_bar, subdivisions, ticks)
     invariant run_ups_take_effort(positions) and beats_take_no_effort(positions, ticks)
