@@ -144,11 +144,9 @@ pub fn densest_rung(meter: Meter, style: Style, edit rng: Rng) -> Rhythm? {
 
   ladder = rhythms.grow(meter, edit rng, style)
   rhythm = try ladder.rung(ladder.size())
-  proof rhythms.densest_rung_has_every_leaf(ladder)
-  prove every note in rhythm.notes { cannot_be_split(note, meter, style, rhythm.ticks) } by {
-    final_note_cannot_be_split(note, meter, style, rhythm.ticks)
-  }
 
+  // The lemma keeps this search short.
+  proof densest_rung_is_final(ladder, rhythm, meter, style)
   rhythm
 }
 

@@ -75,6 +75,17 @@ spec fn is_exact_leaf(start: Int, end: Int, subdivisions: [Subdivision], ticks: 
     and splits_evenly(min(end - start, ticks.per_beat), subdivisions, ticks.shortest)
 }
 
+pub spec fn is_full(
+  positions: [Position],
+  meter: Meter,
+  subdivisions: [Subdivision],
+  ticks: Ticks,
+) -> Bool {
+  every index, start in positions {
+    is_final(start.tick, leaf_end(positions, index, ticks.per_bar), meter, subdivisions, ticks)
+  }
+}
+
 // Whether every way to split `start..end` would leave a part that's too short.
 pub spec fn is_final(
   start: Int,
@@ -115,15 +126,7 @@ pub fn Tree.grow(meter: Meter, subdivisions: [Subdivision], ticks: Ticks, edit r
   proved require splits_evenly(ticks.per_beat, subdivisions, ticks.shortest)
   claim result.ticks == ticks
   claim is_exact(result.positions, ticks.per_bar, subdivisions, ticks)
-  claim every index, start in result.positions {
-    is_final(
-      start.tick,
-      leaf_end(result.positions, index, ticks.per_bar),
-      meter,
-      subdivisions,
-      ticks,
-    )
-  }
+  claim is_full(result.positions, meter, subdivisions, ticks)
 
   barline = Position { tick: ticks.per_bar, depth: 0 }
   weakest_beat = meter.deepest()

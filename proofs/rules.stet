@@ -105,3 +105,28 @@ proof fn minimum_is_met(rhythm: Rhythm, style: Style) {
       and (note.rest == 0 or is_long_enough(note.rest, rhythm, style))
   }
 }
+
+proof fn densest_rung_is_final(ladder: Ladder, rhythm: Rhythm, meter: Meter, style: Style) {
+  spec ticks = rhythm.ticks
+
+  require ladder.rung(ladder.size()) == some(rhythm),
+    ticks.suit(meter, style.subdivisions, style.shortest)
+  require tree.is_exact(ladder.positions(), ticks.per_bar, style.subdivisions, ticks)
+  require tree.is_full(ladder.positions(), meter, style.subdivisions, ticks)
+
+  claim every note in rhythm.notes {
+    note.rest == 0
+      and is_allowed(note.start, note.start + note.length, style.subdivisions, ticks)
+      and cannot_be_split(note, meter, style, ticks)
+  }
+
+  rhythms.densest_rung_has_every_leaf(ladder)
+  prove every index, note in rhythm.notes {
+    note.start == ladder.positions()[index].tick
+      and note.start + note.length == tree.leaf_end(ladder.positions(), index, ticks.per_bar)
+  }
+
+  prove every note in rhythm.notes { cannot_be_split(note, meter, style, ticks) } by {
+    final_note_cannot_be_split(note, meter, style, ticks)
+  }
+}
