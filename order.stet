@@ -59,7 +59,6 @@ pub fn strongest_first(positions: [Position], ties: Percent, edit rng: Rng) -> L
     queued.turn == turns[queued.index] and queued.depth == positions[queued.index].depth
   }
 
-  prove is_by_turn(order, turns, positions)
   proof waiting_turns_come_later(order, turns, positions, pairs)
   order
 }

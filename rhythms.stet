@@ -194,7 +194,6 @@ fn Ladder.note(self, home: Size, start: Size, next: Size) -> Note {
   claim (result.rest > 0) == (@is_detached[home] and start + 1 < next)
 
   stop = if @is_detached[home] { @tree.strongest(start + 1, next) else next } else { next }
-  prove tree.leaf_end(@tree.positions, stop - 1, @tree.ticks.per_bar) == @tree.tick(stop)
   Note {
     start: @tree.tick(start),
     length: @tree.tick(stop) - @tree.tick(start),
@@ -212,8 +211,6 @@ fn Ladder.onsets(self, note_count: Positive) -> List<Size> {
   claim every index in 1..result.size { result[index - 1] < result[index] }
   claim if note_count == @order.size {
     every index, onset in result { onset == index }
-  } by {
-    rises_at_each_step(result)
   }
 
   @order[..note_count].sorted()

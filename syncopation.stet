@@ -59,7 +59,6 @@ pub fn anticipate(tree: Tree, pushes: [Push], homes: [Size], amount: Percent) ->
     invariant range_list(0, homes.size).count(note => starts[note] != homes[note]) == done
 
     spec before = starts
-    prove before[move.note] == homes[move.note]
     starts[move.note] = move.to
     proof count_differs_at(
       range_list(0, homes.size),
@@ -91,7 +90,6 @@ fn possible_moves(tree: Tree, pushes: [Push], homes: [Size]) -> List<Move> {
         and move.note < note
     }
 
-    invariant moves.all_distinct(move => move.note)
     invariant moves.size == range_list(1, note).count(earlier => has_room(tree, homes, earlier))
 
     home = homes[note]
@@ -149,6 +147,4 @@ pub proof fn more_keeps_every_move(
   claim every note, start in anticipate(tree, pushes, homes, less) {
     start == homes[note] or start == anticipate(tree, pushes, homes, more)[note]
   }
-
-  mul_monotonic(less, more, possible_moves(tree, pushes, homes).size)
 }

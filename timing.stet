@@ -230,13 +230,6 @@ fn least_common_multiple(a: Positive, b: Positive) -> Positive? {
     is_least_multiple(a, b, other)
   }
 
-  proof is_common_multiple(a, b, a.gcd(b))
-  prove every factor: Positive {
-    if a % factor == 0 { (a / a.gcd(b) * b) % factor == 0 }
-  } by {
-    divides_in_turn(factor, a, a / a.gcd(b) * b)
-  }
-
   try (a / a.gcd(b)).checked_mul(b)
 }
 

@@ -52,8 +52,6 @@ proof fn waiting_turns_come_later(
     }
   } by {
     has_every_position(order, following)
-    prove not is_strongest_until(positions, home, positions.size)
-    prove turns[following] <= turns[home]
   }
 }
 

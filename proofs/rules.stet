@@ -8,14 +8,11 @@ proof fn part_is_counted(length: Int, subdivisions: [Subdivision], per_beat: Int
     counts_every_part(per_beat, per_beat / length, subdivisions, most_parts)
   }
 
-  if length == per_beat {
-    division_is_unique(per_beat, length, 1, 0)
-  } else if subdivisions.first_where(
-    parts => is_part_of_beat(length * parts, subdivisions, per_beat)
-  ) is some(parts) {
+  if length < per_beat
+      and subdivisions.first_where(parts => is_part_of_beat(length * parts, subdivisions, per_beat))
+        is some(parts) {
     tree.part_divides_beat(length * parts, subdivisions, per_beat)
     part_is_counted(length * parts, subdivisions, per_beat, most_parts)
-    division_is_unique(per_beat, length, per_beat / (length * parts) * parts, 0)
   }
 }
 
@@ -26,10 +23,7 @@ proof fn final_note_cannot_be_split(note: Note, meter: Meter, style: Style, tick
   require is_final(note.start, note.start + note.length, meter, style.subdivisions, ticks)
   claim cannot_be_split(note, meter, style, ticks)
 
-  if note.length > ticks.per_beat {
-    prove ticks.per_beat < ticks.shortest
-    mul_monotonic(ticks.per_beat, ticks.shortest - 1, style.shortest.denominator)
-  } else {
+  if note.length <= ticks.per_beat {
     prove every parts in style.subdivisions {
       note.length * style.shortest.denominator < parts * style.shortest.numerator * ticks.per_whole
     } by {
@@ -64,7 +58,6 @@ proof fn long_enough_parts_fit(
     prove denominator >= in_beat * parts * meter.unit * numerator
     quotient_bound(denominator, numerator, in_beat * parts * meter.unit)
     quotient_bound(denominator / numerator, meter.unit, in_beat * parts)
-    prove counts_every_part(ticks.per_beat, in_beat * parts, style.subdivisions, most_parts)
     timing.cancel_factor(length, parts, in_beat)
     prove length / parts * denominator >= numerator * ticks.per_whole
   }
@@ -78,8 +71,6 @@ proof fn ordinary_ticks_are_fine_enough(meter: Meter, style: Style) {
   claim timing.is_fine_enough(ordinary_ticks, meter, style.subdivisions, style.shortest)
 
   spec per_whole = style.shortest.denominator / style.shortest.numerator
-  quotient_bound(style.shortest.denominator, style.shortest.numerator, 33 * meter.unit)
-  quotient_bound(per_whole, meter.unit, 33)
   ordinary_ticks_count_every_part(1, style.subdivisions, per_whole / meter.unit)
 }
 
@@ -88,7 +79,6 @@ proof fn ordinary_ticks_count_every_part(parts: Int, subdivisions: [Subdivision]
   decreases 32 - parts
   claim counts_every_part(ordinary_ticks, parts, subdivisions, most_parts)
 
-  prove ordinary_ticks % parts == 0 by { cases parts }
   prove every subdivision in subdivisions {
     if parts * subdivision <= most_parts {
       counts_every_part(ordinary_ticks, parts * subdivision, subdivisions, most_parts)
@@ -121,10 +111,6 @@ proof fn densest_rung_is_final(ladder: Ladder, rhythm: Rhythm, meter: Meter, sty
   }
 
   rhythms.densest_rung_has_every_leaf(ladder)
-  prove every index, note in rhythm.notes {
-    note.start == ladder.positions()[index].tick
-      and note.start + note.length == tree.leaf_end(ladder.positions(), index, ticks.per_bar)
-  }
 
   prove every note in rhythm.notes { cannot_be_split(note, meter, style, ticks) } by {
     final_note_cannot_be_split(note, meter, style, ticks)

@@ -37,8 +37,6 @@ proof fn straight_score_is_a_sum(ladder: Ladder, note_count: Positive, count: In
     rises_at_each_step(homes)
     spec home = homes[count - 1]
     prove ladder.is_struck(home + 1, note_count) == any other in homes { other == home + 1 }
-    prove ladder.is_struck(home + 1, note_count)
-      == (count < note_count and homes[count] == home + 1)
   }
 }
 
@@ -98,6 +96,8 @@ proof fn new_shifts_add_points(
 
   if count > 0 {
     new_shifts_add_points(ladder, homes, milder, bolder, count - 1)
+
+    // A shift never lands on a position that's easier to find.
     prove ladder.tree.positions[bolder[count - 1]].effort
       >= ladder.tree.positions[homes[count - 1]].effort
   }
@@ -125,7 +125,5 @@ internal proof fn syncopated_scores_rise(
       ladder.starts(note_count, more),
       note_count,
     )
-    prove milder.difficulty < bolder.difficulty
-      or ladder.starts(note_count, less) == ladder.starts(note_count, more)
   }
 }

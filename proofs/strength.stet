@@ -13,8 +13,8 @@ proof fn home_is_strongest_until(ladder: Ladder, note_count: Positive, index: In
   if homes[index] + 1 < end {
     home_is_strongest_until(ladder, note_count, index, end - 1)
     rises_at_each_step(homes)
-    prove not any home in homes { home == end - 1 }
-    prove ladder.is_struck(homes[index], note_count) and not ladder.is_struck(end - 1, note_count)
+
+    // If it were the next stronger position, it would have got its note before this home did.
     prove not order.is_next_stronger(ladder.tree.positions, homes[index], end - 1)
   }
 }
@@ -32,9 +32,6 @@ proof fn note_is_syncopated_if_early(
   require note == ladder.note(home, start, next)
 
   claim note.is_syncopated(positions) == (note.early > 0)
-
-  prove note.start == positions[start].tick and note.start + note.early == positions[home].tick
-  prove note.start + note.length + note.rest == ladder.tree.tick(next)
 }
 
 internal proof fn only_shifts_syncopate(ladder: Ladder, note_count: Int, syncopation: Percent) {

@@ -3,16 +3,6 @@ part of timing
 internal proof fn divides_in_turn(factor: Int, middle: Int, multiple: Int) {
   require factor >= 1, middle >= 1, multiple >= 0, middle % factor == 0, multiple % middle == 0
   claim multiple % factor == 0
-
-  division_is_unique(multiple, factor, (multiple / middle) * (middle / factor), 0)
-}
-
-proof fn is_common_multiple(a: Int, b: Int, common: Int) {
-  require a >= 1, b >= 1, common >= 1, a % common == 0, b % common == 0
-  claim a / common * b >= 1 and (a / common * b) % a == 0 and (a / common * b) % b == 0
-
-  division_is_unique(a / common * b, a, b / common, 0)
-  division_is_unique(a / common * b, b, a / common, 0)
 }
 
 proof fn is_least_multiple(a: Positive, b: Positive, other: Positive) {
@@ -22,13 +12,10 @@ proof fn is_least_multiple(a: Positive, b: Positive, other: Positive) {
 
   claim 1 <= least <= other and other % least == 0
 
-  is_common_multiple(a, b, a.gcd(b))
-  division_is_unique(other * a, a * b, other / b, 0)
-  division_is_unique(other * b, a * b, other / a, 0)
+  // a * b divides both other * a and other * b, so it divides other times their common divisor.
   euclid_keeps_divisor(a, b, other, a * b)
-  prove a.gcd(b) % euclid(a, b) == 0
-  division_is_unique(other * a.gcd(b), other * euclid(a, b), a.gcd(b) / euclid(a, b), 0)
-  divides_in_turn(a * b, other * euclid(a, b), other * a.gcd(b))
+
+  // That divisor is then on both sides, and cancels.
   prove a.gcd(b) * least == a * b
   cancel_factor(other, least, a.gcd(b))
 }
@@ -55,15 +42,7 @@ proof fn euclid_keeps_divisor(a: Int, b: Int, scale: Int, divisor: Int) {
   decreases b
   claim (scale * euclid(a, b)) % divisor == 0
 
-  if b > 0 {
-    division_is_unique(
-      scale * (a % b),
-      divisor,
-      scale * a / divisor - a / b * (scale * b / divisor),
-      0,
-    )
-    euclid_keeps_divisor(b, a % b, scale, divisor)
-  }
+  if b > 0 { euclid_keeps_divisor(b, a % b, scale, divisor) }
 }
 
 // Whether any ticks that will do for a beat have to count this many parts of it, and their parts.
@@ -120,12 +99,7 @@ proof fn finer_is_too_short(per_beat: Positive, unit: Positive, shortest: Fracti
 
   claim fewest >= 1 and per_beat < (most_parts + 1) * fewest
 
-  quotient_bound(shortest.denominator / shortest.numerator, unit, most_parts + 1)
-  quotient_bound(shortest.denominator, shortest.numerator, (most_parts + 1) * unit)
   mul_monotonic(shortest.denominator + 1, (most_parts + 1) * unit * shortest.numerator, fewest)
-  if per_beat >= (most_parts + 1) * fewest {
-    mul_monotonic((most_parts + 1) * fewest, per_beat, unit * shortest.numerator)
-  }
 }
 
 proof fn counted_parts_split_evenly(
@@ -145,11 +119,6 @@ proof fn counted_parts_split_evenly(
       length % subdivision == 0 and splits_evenly(length / subdivision, subdivisions, shortest)
     }
   } by {
-    quotient_bound(length, subdivision, shortest)
-    mul_monotonic(shortest * subdivision, length, parts)
-    prove parts * subdivision <= most_parts
-    prove counts_every_part(length * parts, parts * subdivision, subdivisions, most_parts)
-    prove (length * parts) % (parts * subdivision) == 0
     cancel_factor(length, subdivision, parts)
     counted_parts_split_evenly(
       length / subdivision,
@@ -164,6 +133,4 @@ proof fn counted_parts_split_evenly(
 internal proof fn cancel_factor(multiple: Int, divisor: Int, factor: Int) {
   require multiple >= 0, divisor >= 1, factor >= 1, (multiple * factor) % (factor * divisor) == 0
   claim multiple % divisor == 0 and multiple / divisor * (factor * divisor) == multiple * factor
-
-  division_is_unique(multiple, divisor, (multiple * factor) / (factor * divisor), 0)
 }

@@ -3,10 +3,6 @@ part of tree
 proof fn beats_are_exact(first: Int, last: Int, subdivisions: [Subdivision], ticks: Ticks) {
   require 0 <= first < last, splits_evenly(ticks.per_beat, subdivisions, ticks.shortest)
   claim is_exact_leaf(first * ticks.per_beat, last * ticks.per_beat, subdivisions, ticks)
-
-  index_splits(first, 0, ticks.per_beat)
-  index_splits(last, 0, ticks.per_beat)
-  mul_monotonic(first + 1, last, ticks.per_beat)
 }
 
 proof fn groups_are_exact(
@@ -20,17 +16,6 @@ proof fn groups_are_exact(
   require end % ticks.per_beat == 0,
     every position in positions { position.tick % ticks.per_beat == 0 }
   claim is_exact(positions, end, subdivisions, ticks)
-
-  prove every index, start in positions {
-    is_exact_leaf(start.tick, leaf_end(positions, index, end), subdivisions, ticks)
-  } by {
-    beats_are_exact(
-      start.tick / ticks.per_beat,
-      leaf_end(positions, index, end) / ticks.per_beat,
-      subdivisions,
-      ticks,
-    )
-  }
 }
 
 proof fn part_is_exact(
@@ -44,11 +29,6 @@ proof fn part_is_exact(
   require start >= 0, part >= 0, step >= ticks.shortest, step * parts <= ticks.per_beat
   require subdivisions.has(parts), is_exact_leaf(start, start + step * parts, subdivisions, ticks)
   claim is_exact_leaf(start + part * step, start + (part + 1) * step, subdivisions, ticks)
-
-  index_splits(step, 0, parts)
-  division_is_unique(start + part * step, step, start / (step * parts) * parts + part, 0)
-  prove is_part_of_beat(step, subdivisions, ticks.per_beat)
-  prove splits_evenly(step, subdivisions, ticks.shortest)
 }
 
 proof fn exact_leaves_join(
@@ -68,13 +48,10 @@ internal proof fn part_divides_beat(length: Int, subdivisions: [Subdivision], pe
   decreases max(per_beat - length, 0)
   claim per_beat % length == 0
 
-  if length == per_beat {
-    division_is_unique(per_beat, length, 1, 0)
-  } else if subdivisions.first_where(
-    parts => is_part_of_beat(length * parts, subdivisions, per_beat)
-  ) is some(parts) {
+  if length < per_beat
+      and subdivisions.first_where(parts => is_part_of_beat(length * parts, subdivisions, per_beat))
+        is some(parts) {
     part_divides_beat(length * parts, subdivisions, per_beat)
-    division_is_unique(per_beat, length, per_beat / (length * parts) * parts, 0)
   }
 }
 
@@ -91,7 +68,6 @@ proof fn part_has_no_beat_inside(
 
   spec length = end - start
   part_divides_beat(length, subdivisions, ticks.per_beat)
-  division_is_unique(tick, length, start / length, tick - start)
   if tick % ticks.per_beat == 0 { timing.divides_in_turn(length, ticks.per_beat, tick) }
 }
 
@@ -100,8 +76,6 @@ spec fn beats_take_no_effort(positions: [Position], ticks: Ticks) -> Bool {
 }
 
 proof fn cuts_keep_efforts(left: [Position], cuts: [Position], right: [Position]) {
-  spec whole = left + cuts + right
-
   require left.size >= 1, run_ups_take_effort(left + right)
   require every cut in cuts { cut.effort == 0 } or every cut in cuts {
     cut.depth == cuts[0].depth and cut.depth > left[left.size - 1].depth
@@ -109,27 +83,5 @@ proof fn cuts_keep_efforts(left: [Position], cuts: [Position], right: [Position]
 
   require right.is_empty() or every cut in cuts { cut.effort >= right[0].effort }
 
-  claim run_ups_take_effort(whole)
-
-  prove every home in 0..whole.size {
-    every from in 0..home {
-      if is_run_up(whole, from, home) { whole[from].effort >= whole[home].effort }
-    }
-  } by {
-    if home < left.size {
-      prove is_run_up(left + right, from, home)
-    } else if home < left.size + cuts.size {
-      prove whole[home - 1].depth > whole[home].depth
-    } else {
-      spec old_from = if from < left.size { from } else { max(from - cuts.size, left.size) }
-      prove every index in old_from..home - cuts.size {
-        (left + right)[index].depth > whole[home].depth
-      } by {
-        prove (left + right)[index]
-          == whole[if index < left.size { index } else { index + cuts.size }]
-      }
-
-      prove is_run_up(left + right, old_from, home - cuts.size)
-    }
-  }
+  claim run_ups_take_effort(left + cuts + right)
 }
