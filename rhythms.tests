@@ -224,3 +224,14 @@ test "a rhythm that a caller has edited still prints" {
   rhythm.notes[1].length = Int.min_value()
   expect "{rhythm}" == "-1/8 -576460752303423488"
 }
+
+// The README's seed has only one subdivision, so it wouldn't show a change to how they're drawn.
+test "a saved seed gives the same rhythms with mixed subdivisions" {
+  style = Style { subdivisions: [2, 3, 2, 5], shortest: Fraction(1, 48), ties: 50, rests: 30 }
+  ladder = ladder_of(Meter.grouped([3, 2], 8), style, seed: 7)
+  expect ladder.size() == 25
+  expect ladder.rungs(60, at_most: 5).map(rhythm => rhythm.difficulty) == [2, 49, 78, 102, 116]
+  expect ladder.shown(9) == "1/8 1/24 1/24 1/48 (1/48) 1/8 1/40 1/10 1/40 3/40 (1/40)"
+  expect ladder.shown(9, syncopation: 60)
+    == "3/32 <5/96 <1/16 1/48 (1/48) 1/10 <1/20 3/40 <1/40 (1/40) 3/40 (1/40)"
+}
