@@ -27,3 +27,5 @@
 - The number of shifted notes is rounded up, so any syncopation above 0 shifts a note if one has room.
 - With syncopation, a denser rung can score lower than a sparser one, since it has less room for shifts.
 - Every ladder of one meter and style has the same ticks, but with mixed subdivisions their numbers of rungs can differ.
+- `ties` is the chance for a split whose part doesn't itself begin with a tie. One whose part does is never tied, so 100 doesn't tie everything.
+- A note that a caller has given a negative length prints with a minus sign.

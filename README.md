@@ -1,7 +1,7 @@
 # rhythms
 A Stet package for rhythms that get busier or trickier by degrees. Give it a meter, the subdivisions that you allow and a random generator. It grows a tree of durations, strong positions first, and returns a *ladder* of related one-bar rhythms. Each rung has one more note than the last, and any rung can be syncopated by as much as you choose.
 
-Add it with `stet add DIR local/rhythms`, where DIR is this folder.
+Add it with `stet add DIR local/rhythms`, where DIR is this folder. The first time, that spends some 20 seconds proving the package's indexes and sums.
 
 ```stet
 import random
@@ -70,19 +70,43 @@ demo/main.stet draws ladders in three meters. Build it with `stet build demo/mai
 `syncopation` is the percentage of notes that come early, out of those that have room to, and is 0 unless you give it. The first note never moves, and the densest rung has no room, so the trickiest rhythms are partway up the ladder.
 
 ## What's proved
-For every rhythm that's returned, whatever the meter, style and random numbers (proved.stet, and the claims in rhythms.stet):
+These hold whatever the meter, style and random numbers. The claims are in proved.stet, rhythms.stet and tree.stet, and their lemmas are in proofs/.
+
+**Every rhythm**
 - Its notes and rests follow one another with no gap or overlap, and add up to exactly one bar.
 - No note or rest is shorter than the minimum.
-- Rung n has n notes. Before syncopation, it keeps every onset of the rungs below it.
-- Syncopation only moves notes earlier, within the bar, and loses none. A shifted note never lands on or passes another, or the place where another was.
+- A beat, or a part of one, is only split into an allowed number of exactly equal parts. Notes start and stop only where those of the densest rung do.
+
+**The ladder**
+- `grow` fails exactly when the minimum is zero or longer than the bar, or when ticks fine enough for every allowed part of a beat would overflow 64 bits in a bar or a whole note. So it accepts any subdivisions with any minimum from a 32nd of a beat up to the bar, if neither number of the time signature is over 50,000.
+- The densest rung is split as far as the minimum allows.
+- Rung n has n notes. Before syncopation, it keeps every onset of the rungs below it, and has a higher difficulty.
+- `rungs` starts at one note and climbs by even steps, rounded down, with no repeats. Unless `at_most` is 1, it ends at the densest rung.
+- Without ties or syncopation, no position has a note while a stronger one has none.
+
+**Syncopation**
+- It only moves notes earlier, within the bar, and loses none. A shifted note never lands on or passes another, or the place where another was.
+- It shifts the share that you ask for, rounded up, of the notes that have a free and weaker position just ahead of them. At 0 it shifts none.
+- More of it keeps every shift that less of it made, and raises the difficulty unless the rhythm stays the same.
+- A note is syncopated, meaning that a stronger position goes by before the next note, exactly if it was shifted.
+
+The proofs about stronger and weaker positions take those strengths from the tree. That they match the meter and the splits is only tested.
+
+**Panics and endless loops**
+- Every call ends, and no index or sum in the package's own code goes out of range.
+- `grow` never panics. Nor do `rung` and `rungs`, on a ladder of up to a billion rungs. Beyond that they panic if a difficulty doesn't fit in 64 bits, which is the one call of `panic` that `stet add` reports.
+- Nothing is proved about time, memory or stack. A minimum or a number of beats that needs more memory than you have stops the program.
 
 ## What's only tested
-These are tried on examples, and most of them on hundreds of random meters and styles:
-- Which beats a meter makes strong, and that without ties the strong positions come first.
-- Only the allowed subdivisions are used, their parts are exactly equal, and the last rung can't be split further.
-- A note is syncopated only if it was shifted, and more syncopation keeps the shifts that less of it made.
-- The difficulty rises with each rung before syncopation, and with each shift on one rung.
+The first two are tried on hundreds of random meters and styles, and most of the others on examples:
+- Each position in the tree is as strong as its beat, or one level weaker for each split above it.
+- The finished tree nests as its splits do, with every mix of 2, 3, 4, 5 and 7, and down to a thousandth of a beat.
+- Which beats a meter makes strong.
+- Subdivisions, ties and rests come at the rates that you ask for, over 4,000 seeds.
+- What a tie sounds like, where a rest begins and how far a note is shifted. Changing `rests` moves no onset.
+- The points that make up a difficulty.
 - The same random numbers give the same ladder.
-- Converting ticks, printing, and when `grow` fails.
+- Converting ticks, and printing.
 
-That no call panics isn't proved: indexes and sums are checked at run time, and so are the ranges of your arguments, such as a percentage. One that's out of range panics.
+## What's checked at run time
+An argument that's out of range panics, such as a percentage over 100, a subdivision below 2, a negative fraction, or a tick outside the bar for `rescale`.
