@@ -33,6 +33,12 @@ test "equally strong positions come in random order" {
   expect variety(Meter(3, 4), plain(), 2) == ["1/2 1/4", "1/4 1/2"]
 }
 
+test "a beat that's split in four gets its middle note first" {
+  fours = Style { ..plain(), subdivisions: [4] }
+  expect variety(Meter(1, 4), fours, 3) == ["1/16 1/16 1/8", "1/8 1/16 1/16"]
+  expect variety(Meter(1, 4), fours, 2) == ["1/8 1/8"]
+}
+
 test "there's no rung below the first or above the last" {
   ladder = ladder_of(Meter(2, 4))
   expect ladder.rung(each(Int.min_value(), -1, 0, 9, Int.max_value())) is none
