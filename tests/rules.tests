@@ -69,11 +69,17 @@ fn weakness(tick: Int, meter: Meter, per_beat: Int, parts: Int) -> Int {
   level
 }
 
+// Ways to ask for the same grid. A sixteenth is as weak whether it came from [2] or from [4].
+fn each_spelling(parts: Subdivision) -> List<Subdivision> {
+  powers: List<List<Int>> = [[1], [2], [3], [1, 2]]
+  powers[each(0..powers.size)].map(power => Subdivision(parts.pow(power)))
+}
+
 test "a note is syncopated exactly if it was shifted" {
   var rng = random.new(each(0..trials))
   meter = any_meter(edit rng)
   parts: Subdivision = rng.between(2, 3)
-  style = Style { ..any_style(meter, edit rng), subdivisions: [parts] }
+  style = Style { ..any_style(meter, edit rng), subdivisions: each_spelling(parts) }
   for rhythm in rhythms.grow(meter, edit rng, style).rungs(syncopation: each(0, 60)) {
     levels = List.filled_by(
       rhythm.ticks.per_bar,
@@ -90,13 +96,42 @@ test "without ties, no position gets a note while a stronger one has none" {
   var rng = random.new(each(0..trials))
   meter = any_meter(edit rng)
   parts: Subdivision = rng.between(2, 3)
-  style = Style { subdivisions: [parts], shortest: Fraction(1, 9 * meter.unit), ties: 0 }
+  style = Style {
+    subdivisions: each_spelling(parts),
+    shortest: Fraction(1, 9 * meter.unit),
+    ties: 0,
+  }
+
   for rhythm in rhythms.grow(meter, edit rng, style).rungs() {
     levels = List.filled_by(
       rhythm.ticks.per_bar,
       tick => weakness(tick, meter, rhythm.ticks.per_beat, parts),
     )
     expect onsets(rhythm).map(tick => levels[tick]).sorted() == levels.sorted()[..rhythm.notes.size]
+  }
+}
+
+// Whether there's some way to count `start..end`, in twos, threes and so on, such that no note
+// begins inside a part and is held across its end. Nobody counts four without hearing two twos.
+fn can_sound_straight(struck: [Int], start: Int, end: Int) -> Bool {
+  if not struck.any(tick => start < tick < end) { return true }
+
+  struck.has(end) and [2, 3, 5, 7, 11].any(parts => {
+    step = (end - start) / parts
+    (end - start) % parts == 0
+      and List
+        .filled_by(parts, part => start + part * step)
+        .all(from => can_sound_straight(struck, from, from + step))
+  })
+}
+
+test "whatever the subdivisions, a listener hears no syncopation unless it's asked for" {
+  subdivisions = [Subdivision(each(2..=12)), Subdivision(each(2..=12))]
+  style = Style { subdivisions, shortest: Fraction(1, 96), ties: each(0, 50) }
+  var rng = random.new(each(0..3))
+  for rhythm in rhythms.grow(Meter(1, 4), edit rng, style).rungs() {
+    barline = rhythm.ticks.per_bar
+    expect can_sound_straight(onsets(rhythm) + [barline], 0, barline)
   }
 }
 
