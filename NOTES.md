@@ -4,6 +4,7 @@
 - **What does "splitting strong positions first" order?** We take it to order the cuts: each new note goes on the strongest position that's still free, and equally strong ones are taken in random order. It could also mean that, of two equal notes, the one on the stronger beat is split first.
 - **May the first note be anticipated?** It would start in the bar before, so we say no. Every rhythm begins with a note on the downbeat.
 - **Do the subdivisions apply above the beat?** We say no. The meter alone divides the bar into beats, so 3/4 has three beats even if only halving is allowed.
+- **Is a sextuplet two threes or three twos?** We say two threes, as in 6/8. A split's strong and weak cuts go by its prime factors, smallest first, so the cuts of a split in 5 or 7 are all equally strong.
 - **How is difficulty scored?** The spec gives no formula. Ours is a rule of thumb, which hasn't been tried on players.
 
 ## Rules that must always hold

@@ -50,7 +50,7 @@ demo/main.stet draws ladders in three meters. Build it with `stet build demo/mai
 ## Styles
 | Field | Default | Meaning |
 |-|-|-|
-| `subdivisions` | `[2]` | How a beat, or a part of one, may be split. `[2, 3]` mixes in triplets, and `[2, 2, 3]` makes them rarer. |
+| `subdivisions` | `[2]` | How a beat, or a part of one, may be split. `[2, 3]` mixes in triplets, and `[2, 2, 3]` makes them rarer. For strength and difficulty, a split in 4 counts as two twos, in 6 as two threes, and so on. |
 | `shortest` | `Fraction(1, 16)` | The minimum for a note or a rest, as a part of a whole note. |
 | `ties` | 25 | The percent chance that a split is tied over at first, which makes dotted rhythms. At 0, stronger positions always get their notes first. |
 | `rests` | 15 | The percent chance that a note stops early and leaves a rest, where there's room for one. |
@@ -98,7 +98,8 @@ The proofs about stronger and weaker positions take those strengths from the tre
 - Nothing is proved about time, memory or stack. A minimum or a number of beats that needs more memory than you have stops the program.
 
 ## What's only tested
-The first two are tried on hundreds of random meters and styles, and most of the others on examples:
+The first three are tried on hundreds of ladders, and most of the others on examples:
+- Judged by its timings alone, a beat has no syncopation unless you ask for it, with any two subdivisions from 2 to 12.
 - Each position in the tree is as strong as its beat, or one level weaker for each split above it.
 - The finished tree nests as its splits do, with every mix of 2, 3, 4, 5 and 7, and down to a thousandth of a beat.
 - Which beats a meter makes strong.

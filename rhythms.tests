@@ -133,6 +133,13 @@ test "notes, subdivisions, rests and syncopation each add to the difficulty" {
   expect difficulty_of("3/16 <5/16", mixed, syncopation: 100) == 12
 }
 
+test "sixteenths are as hard whether they come from a split in four or from two halvings" {
+  style = Style { subdivisions: [Subdivision(each(2, 4))] }
+  expect difficulty_of("1/4 1/8 1/8", style) == 7
+  expect difficulty_of("1/4 3/16 1/16", style) == 8
+  expect difficulty_of("3/16 <5/16", style, syncopation: 100) == 12
+}
+
 fn note_counts(rhythms: [Rhythm]) -> List<Int> { rhythms.map(rhythm => rhythm.notes.size) }
 
 test "a shorter ladder takes even steps from the first rung to the last" {
@@ -162,31 +169,36 @@ test "a position is as weak as its beat, or one level weaker for each split abov
   for beat, depth in meter.depths {
     in_beat = ladder.tree.positions.filter(position => position.tick / per_beat == beat)
     expect in_beat[0] == tree.Position { tick: beat * per_beat, depth, effort: 0 }
-    expect_splits(in_beat, per_beat, style.subdivisions, depth: meter.deepest() + 1, effort: 0)
+    expect is_nested(in_beat, per_beat, style.subdivisions, depth: meter.deepest() + 1, effort: 0)
   }
 }
 
-// Expects the positions at `depth` to split this length into an allowed number of equal parts, and
-// the same of each part at the next depth.
-fn expect_splits(
+// Whether the positions at `depth` split this length into an allowed number of equal parts, and the
+// same goes for each part at the next depth. A split in four is a halving of both halves.
+fn is_nested(
   positions: [tree.Position],
   length: Int,
   allowed: [Subdivision],
   depth: Int,
   effort: Int,
-) {
-  if positions.size == 1 { return }
+  is_half_of_four: Bool = false,
+) -> Bool {
+  if positions.size == 1 { return not is_half_of_four }
 
   parts = 1 + positions.count(position => position.depth == depth)
-  expect allowed.any(subdivision => subdivision == parts) and length % parts == 0
   step = length / parts
-  for part in 0..parts {
-    from = positions[0].tick + part * step
-    inside = positions.filter(position => from <= position.tick < from + step)
-    expect inside[0].tick == from
-    expect part == 0 or (inside[0].depth == depth and inside[0].effort == effort + parts - 1)
-    expect_splits(inside, step, allowed, depth + 1, effort + parts - 1)
-  }
+  choices: List<Subdivision> = if is_half_of_four { [2] } else { allowed }
+  length % parts == 0 and choices.any(chosen => {
+    parts == (if chosen == 4 { 2 } else { chosen })
+      and List.filled_by(parts, part => part).all(part => {
+        from = positions[0].tick + part * step
+        inside = positions.filter(position => from <= position.tick < from + step)
+        inside.first() is some(first)
+          and first.tick == from
+          and (part == 0 or (first.depth == depth and first.effort == effort + parts - 1))
+          and is_nested(inside, step, allowed, depth + 1, effort + parts - 1, chosen == 4)
+      })
+  })
 }
 
 // The depths of the positions that a note and its rest cover, beginning with its own.

@@ -4,6 +4,7 @@
 part tree_terms, proofs/tree
 
 import random { Rng }
+import ./levels { levels_of }
 import ./meter { Meter, deepest_beat }
 import ./timing { Subdivision, Ticks, splits_evenly }
 
@@ -12,7 +13,7 @@ pub data Position {
   tick: Int,
   // This is 0 at the downbeat, and greater at weaker positions.
   depth: Size,
-  // How hard it is to find from the beat. Each split into n parts on the way adds n - 1.
+  // How hard it is to find from the beat. Each level of n parts on the way adds n - 1.
   effort: Size = 0,
 }
 
@@ -137,15 +138,17 @@ fn subdivide(
   edit rng: Rng,
 ) -> List<Position> {
   proved require 0 <= start.tick and end.tick - start.tick <= ticks.per_beat
-  proved require max(weakest_beat, max(start.depth, end.depth)) < Size.largest()
+  proved require max(weakest_beat, max(start.depth, end.depth)) <= 2 * Size.max_items()
   proved require max(start.effort, end.effort) <= Size.max_items()
   proved require is_exact_leaf(start.tick, end.tick, subdivisions, ticks)
   claim is_spaced(result, start.tick + ticks.shortest, end.tick, ticks.shortest)
   claim is_exact([start] + result, end.tick, subdivisions, ticks)
   claim every cut in result {
-    cut.depth == max(weakest_beat, max(start.depth, end.depth)) + 1
-      and cut.effort == max(start.effort, end.effort) + result.size
+    1 <= cut.depth - max(weakest_beat, max(start.depth, end.depth)) <= result.size
+      and 1 <= cut.effort - max(start.effort, end.effort) <= result.size
   }
+
+  claim weaker_is_harder(result)
 
   claim every cut in result { cut.tick % ticks.per_beat != 0 } by {
     part_has_no_beat_inside(start.tick, end.tick, cut.tick, subdivisions, ticks)
@@ -174,14 +177,21 @@ fn subdivide(
     part_is_exact(start.tick, step, parts, part, subdivisions, ticks)
   }
 
-  // At least one end of a part was made by the split above it.
-  depth = max(weakest_beat, max(start.depth, end.depth)) + 1
-  var cuts =
-    List.filled_by(parts - 1, cut => Position { tick: start.tick + (cut + 1) * step, depth })
+  // At least one end of a part was made by the weakest level above it.
+  var cuts = List.filled_by(parts - 1, cut => Position {
+    tick: start.tick + (cut + 1) * step,
+    depth: max(weakest_beat, max(start.depth, end.depth)),
+    effort: max(start.effort, end.effort),
+  })
 
   // Counting the cuts that were made can't overflow, as adding any `parts` at all could.
-  effort = max(start.effort, end.effort) + cuts.size
-  for edit cut in cuts { cut.effort = effort }
+  levels = levels_of(cuts.size + 1)
+  for index, edit cut in cuts {
+    rank = levels.find_where(level => (index + 1) % level.stride == 0) else never
+    cut.depth += rank + 1
+    cut.effort += levels[rank].effort
+  }
+
   cuts
 }
 

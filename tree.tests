@@ -20,6 +20,17 @@ test "subdivisions are weaker than every beat" {
   expect tree_of(Meter.grouped([1, 2], 4), [2], Fraction(1, 8)).depths() == [0, 3, 1, 3, 2, 3]
 }
 
+fn beat_split_in(parts: Subdivision) -> Tree { tree_of(Meter(1, 1), [parts], Fraction(1, parts)) }
+
+test "a split has a level for each prime factor, smallest first" {
+  expect beat_split_in(4).depths() == [0, 2, 1, 2]
+  expect beat_split_in(5).depths() == [0, 1, 1, 1, 1]
+  expect beat_split_in(6).depths() == [0, 2, 2, 1, 2, 2]
+  expect beat_split_in(9).depths() == [0, 2, 2, 1, 2, 2, 1, 2, 2]
+  expect beat_split_in(12).depths() == [0, 3, 3, 2, 3, 3, 1, 3, 3, 2, 3, 3]
+  expect beat_split_in(6).positions.map(position => position.effort) == [0, 3, 3, 1, 3, 3]
+}
+
 test "the meter splits the bar whatever subdivisions are allowed" {
   expect tree_of(Meter(3, 4), [2], Fraction(1, 4)).leaves() == "1/4 1/4 1/4"
   expect tree_of(Meter(3, 4), [], Fraction(1, 64)).leaves() == "1/4 1/4 1/4"

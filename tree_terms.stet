@@ -116,6 +116,14 @@ pub spec fn run_ups_take_effort(positions: [Position]) -> Bool {
   }
 }
 
+spec fn weaker_is_harder(cuts: [Position]) -> Bool {
+  every weaker in cuts {
+    every stronger in cuts {
+      weaker.depth <= stronger.depth or weaker.effort > stronger.effort
+    }
+  }
+}
+
 // Whether no depth or effort is more than this many cuts could have made it.
 spec fn is_bounded(positions: [Position], cuts: Int) -> Bool {
   every position in positions {

@@ -77,9 +77,8 @@ spec fn beats_take_no_effort(positions: [Position], ticks: Ticks) -> Bool {
 
 proof fn cuts_keep_efforts(left: [Position], cuts: [Position], right: [Position]) {
   require left.size >= 1, run_ups_take_effort(left + right)
-  require every cut in cuts { cut.effort == 0 } or every cut in cuts {
-    cut.depth == cuts[0].depth and cut.depth > left[left.size - 1].depth
-  }
+  require (every cut in cuts { cut.effort == 0 })
+    or (weaker_is_harder(cuts) and every cut in cuts { cut.depth > left[left.size - 1].depth })
 
   require right.is_empty() or every cut in cuts { cut.effort >= right[0].effort }
 
