@@ -70,7 +70,7 @@ demo/main.stet draws ladders in three meters. Build it with `stet build demo/mai
 `syncopation` is the percentage of notes that come early, out of those that have room to, and is 0 unless you give it. The first note never moves, and the densest rung has no room, so the trickiest rhythms are partway up the ladder.
 
 ## What's proved
-These hold whatever the meter, style and random numbers. The claims are in proved.stet, rhythms.stet and tree.stet, and their lemmas are in proofs/.
+These hold whatever the meter, style and random numbers. The claims are in proved.stet and beside the code, and their lemmas are in proofs/.
 
 **Every rhythm**
 - Its notes and rests follow one another with no gap or overlap, and add up to exactly one bar.
@@ -90,7 +90,11 @@ These hold whatever the meter, style and random numbers. The claims are in prove
 - More of it keeps every shift that less of it made, and raises the difficulty unless the rhythm stays the same.
 - A note is syncopated, meaning that a stronger position goes by before the next note, exactly if it was shifted.
 
-The proofs about stronger and weaker positions take those strengths from the tree. That they match the meter and the splits is only tested.
+**Strong and weak**
+- A *position* is a place where the densest rung has a note. One on a beat is as strong as the meter says, and one between beats is weaker than every beat.
+- The downbeat is the strongest beat, and a higher accent in `Meter.accented` makes a stronger one.
+
+The proofs take the strengths of the positions between beats from the tree. How those compare with one another is only tested.
 
 **Panics and endless loops**
 - Every call ends, and no index or sum in the package's own code goes out of range.
@@ -100,9 +104,9 @@ The proofs about stronger and weaker positions take those strengths from the tre
 ## What's only tested
 The first three are tried on hundreds of ladders, and most of the others on examples:
 - Judged by its timings alone, a beat has no syncopation unless you ask for it, with any two subdivisions from 2 to 12.
-- Each position in the tree is as strong as its beat, or one level weaker for each split above it.
+- A position between beats is one level weaker for each split above it.
 - The finished tree nests as its splits do, with every mix of 2, 3, 4, 5 and 7, and down to a thousandth of a beat.
-- Which beats a meter makes strong.
+- Which beats a time signature or a list of groups makes strong.
 - Subdivisions, ties and rests come at the rates that you ask for, over 4,000 seeds.
 - What a tie sounds like, where a rest begins and how far a note is shifted. Changing `rests` moves no onset.
 - The points that make up a difficulty.

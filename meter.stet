@@ -21,11 +21,16 @@ MeterProblem is Shown {
 pub type Meter { pub readonly depths: List<Size>, pub readonly unit: Positive }
   where depths.size >= 1
   claim every depth in @depths { depth <= deepest_beat }
+  claim has_one_downbeat(@depths)
 
 // There are only this many accents, and no time signature has as many levels.
 internal const deepest_beat = 256
 
 Meter is Equal
+
+spec fn has_one_downbeat(depths: [Size]) -> Bool {
+  every beat, depth in depths { (depth == 0) == (beat == 0) }
+}
 
 // The usual reading of a time signature. Beats go in threes if they can, and otherwise in twos with
 // any three at the end. More than three groups are grouped again in the same way.
@@ -49,6 +54,11 @@ pub fn Meter.accented(accents: [Accent], unit: Positive) -> Meter fails MeterPro
   claim succeeds
     == (accents.size >= 1 and every beat in 1..accents.size { accents[beat] < accents[0] })
   claim if succeeds { result.depths.size == accents.size and result.unit == unit }
+  claim if succeeds {
+    every beat, depth in result.depths {
+      every other, accent in accents { (accents[beat] > accent) == (depth < result.depths[other]) }
+    }
+  }
 
   downbeat = accents.first() else fail MeterProblem.no_beats
   if accents[1..].any(accent => accent >= downbeat) { fail MeterProblem.weak_downbeat }
@@ -71,6 +81,7 @@ fn usual_depths(beats: Positive) -> List<Size> {
   decreases beats
   claim result.size == beats
   claim every depth in result { depth < 63 and (1 << depth) <= beats }
+  claim has_one_downbeat(result)
 
   if beats <= 3 { return one_group(beats) }
 
@@ -84,8 +95,10 @@ fn usual_depths(beats: Positive) -> List<Size> {
 fn fill_groups(groups: [Positive], first_depths: [Size]) -> List<Size> {
   require first_depths.size == groups.size
   proved require every depth in first_depths { depth < deepest_beat }
+  proved require has_one_downbeat(first_depths)
   claim result.size == groups.sum() and result.size >= groups.size
   claim every depth in result { depth <= deepest_of(first_depths) + 1 }
+  claim has_one_downbeat(result)
 
   weak = deepest_of(first_depths) + 1
   var depths = List<Size>()

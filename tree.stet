@@ -30,6 +30,7 @@ pub fn Tree.grow(meter: Meter, subdivisions: [Subdivision], ticks: Ticks, edit r
   claim result.ticks == ticks
   claim is_exact(result.positions, ticks.per_bar, subdivisions, ticks)
   claim is_full(result.positions, meter, subdivisions, ticks)
+  claim follows_meter(result.positions, meter, ticks)
 
   barline = Position { tick: ticks.per_bar, depth: 0 }
   weakest_beat = meter.deepest()
@@ -43,6 +44,7 @@ pub fn Tree.grow(meter: Meter, subdivisions: [Subdivision], ticks: Ticks, edit r
     invariant is_exact(positions, ticks.per_bar, subdivisions, ticks)
     invariant run_ups_take_effort(positions) and beats_take_no_effort(positions, ticks)
     invariant is_bounded(positions, positions.size)
+    invariant follows_meter(positions, meter, ticks)
 
     var finer = List<Position>()
     for index, start in positions {
@@ -50,6 +52,7 @@ pub fn Tree.grow(meter: Meter, subdivisions: [Subdivision], ticks: Ticks, edit r
       invariant is_exact(finer, (positions.get(index) else barline).tick, subdivisions, ticks)
       invariant run_ups_take_effort(finer + positions[index..])
         and beats_take_no_effort(finer, ticks)
+      invariant follows_meter(finer, meter, ticks)
       invariant finer.size >= index and is_bounded(finer, positions.size + finer.size - index)
       invariant finer.size > index or every leaf in 0..index {
         is_final(
@@ -93,6 +96,7 @@ fn cuts_at_beats(start: Int, end: Int, meter: Meter, ticks: Ticks) -> List<Posit
   proved require start % ticks.per_beat == 0 and end % ticks.per_beat == 0
   claim is_spaced(result, start + ticks.shortest, end, ticks.shortest)
   claim every cut in result { cut.tick % ticks.per_beat == 0 and cut.effort == 0 }
+  claim follows_meter(result, meter, ticks)
   claim if result.is_empty() {
     has_short_part(start / ticks.per_beat, end / ticks.per_beat, meter, ticks)
   }

@@ -100,6 +100,18 @@ spec fn is_edge(beat: Int, first: Int, end: Int, meter: Meter) -> Bool {
     and every other in first + 1..end { meter.depths[beat] <= meter.depths[other] }
 }
 
+// Whether each position on a beat is as strong as the meter says, and the others are weaker than
+// every beat.
+pub spec fn follows_meter(positions: [Position], meter: Meter, ticks: Ticks) -> Bool {
+  every position in positions {
+    if position.tick % ticks.per_beat == 0 {
+      meter.depths.get(position.tick / ticks.per_beat) == position.depth
+    } else {
+      every depth in meter.depths { depth < position.depth }
+    }
+  }
+}
+
 // Whether every position from `from` up to `home` is weaker than `home`.
 pub spec fn is_run_up(positions: [Position], from: Int, home: Int) -> Bool {
   0 <= from <= home < positions.size
