@@ -76,6 +76,7 @@ These hold whatever the meter, style and random numbers. The claims are in prove
 - Its notes and rests follow one another with no gap or overlap, and add up to exactly one bar.
 - No note or rest is shorter than the minimum.
 - A beat, or a part of one, is only split into an allowed number of exactly equal parts. Notes start and stop only where those of the densest rung do.
+- `fraction` is exact. `rescale` gives the nearest unit, keeps times in order and keeps both barlines exact. It doesn't keep the minimum, so a note of one unit or less can round to nothing.
 
 **The ladder**
 - `grow` fails exactly when the minimum is zero or longer than the bar, or when ticks fine enough for every allowed part of a beat would overflow 64 bits in a bar or a whole note. So it accepts any subdivisions with any minimum from a 32nd of a beat up to the bar, if neither number of the time signature is over 50,000.
@@ -111,7 +112,7 @@ The first three are tried on hundreds of ladders, and most of the others on exam
 - What a tie sounds like, where a rest begins and how far a note is shifted. Changing `rests` moves no onset.
 - The points that make up a difficulty.
 - The same random numbers give the same ladder.
-- Converting ticks, and printing.
+- Fractions are in lowest terms, and rhythms print as shown.
 
 ## What's checked at run time
 An argument that's out of range panics, such as a percentage over 100, a subdivision below 2, a negative fraction, or a tick outside the bar for `rescale`.

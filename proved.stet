@@ -241,3 +241,10 @@ pub fn untied_ladder(meter: Meter, style: Style, edit rng: Rng) -> Ladder {
 
   ladder
 }
+
+// Rule 1, in a player's own units. The bar is still exactly filled, and nothing runs backward.
+pub proof fn rescaling_keeps_the_bar(ticks: Ticks, units: Positive, earlier: Int, later: Int) {
+  require 0 <= earlier <= later <= ticks.per_bar
+  claim ticks.rescale(0, units) == 0 and ticks.rescale(ticks.per_bar, units) == units
+  claim ticks.rescale(earlier, units) <= ticks.rescale(later, units)
+}

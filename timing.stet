@@ -236,6 +236,7 @@ fn least_common_multiple(a: Positive, b: Positive) -> Positive? {
 // Returns a time or a length in ticks as an exact part of a whole note.
 pub fn Ticks.fraction(self, ticks: Int) -> Fraction {
   require ticks >= 0
+  claim result.numerator * @per_whole == ticks * result.denominator
 
   Fraction(ticks, @per_whole)
 }
@@ -244,6 +245,7 @@ pub fn Ticks.fraction(self, ticks: Int) -> Fraction {
 // how many of those a bar has. To get a length that doesn't drift, convert both ends and subtract.
 pub fn Ticks.rescale(self, tick: Int, units_per_bar: Positive) -> Int {
   require 0 <= tick <= @per_bar
+  claim -@per_bar <= 2 * (result * @per_bar - tick * units_per_bar) <= @per_bar
 
   units_per_bar.mul_div(tick, @per_bar, :half_even) else never
 }
