@@ -6,6 +6,10 @@
 - **Do the subdivisions apply above the beat?** We say no. The meter alone divides the bar into beats, so 3/4 has three beats even if only halving is allowed.
 - **Is a sextuplet two threes or three twos?** We say two threes, as in 6/8. A split's strong and weak cuts go by its prime factors, smallest first, so the cuts of a split in 5 or 7 are all equally strong.
 - **How is difficulty scored?** The spec gives no formula. Ours is a rule of thumb, which hasn't been tried on players.
+- **Should a syncopated ladder get harder on every rung?** Ours only gets denser. In the default 4/4 at 50%, the score falls somewhere in 99 ladders out of 100, and the densest rung is never syncopated. The alternative is to return only the rungs that are harder than the last, which would leave out some note counts.
+- **Should one short group stop the whole bar from being split?** It does, so 2+2+2+1 eighths with a minimum of 1/4 have only the rung `7/8`. The alternative is to join the short group to a neighbor, and go on to `1/4 1/4 3/8`.
+- **Should `Meter.grouped` add accents that the user didn't give?** We say no. So 4+3 eighths can begin `1/8 1/4 1/8`, and 2+2+2+2 can give `1/4 1/2 1/4`, with no syncopation asked for, though many would hear some. The alternative is to group four or more again, as a time signature does.
+- **Should there be a size limit?** There's none, so a tiny minimum or a huge number of beats runs out of memory, which stops the importing program. The alternative is a limit that callers can raise, with a new failure for `grow` and for `Meter(…)`, which can't fail today.
 
 ## Rules that must always hold
 1. The notes and rests of a rhythm fill exactly one bar, with no gap and no overlap.
@@ -29,4 +33,5 @@
 - With syncopation, a denser rung can score lower than a sparser one, since it has less room for shifts.
 - Every ladder of one meter and style has the same ticks, but with mixed subdivisions their numbers of rungs can differ.
 - `ties` is the chance for a split whose part doesn't itself begin with a tie. One whose part does is never tied, so 100 doesn't tie everything.
+- `rescale` rounds a time that's halfway between two units to the even one.
 - A note that a caller has given a negative length prints with a minus sign.

@@ -44,7 +44,7 @@ demo/main.stet draws ladders in three meters. Build it with `stet build demo/mai
 | Call | Meaning |
 |-|-|
 | `Meter(6, 8)` | The usual reading. Beats go in threes if they can, and otherwise in twos with any three at the end, so 7/8 is 2+2+3. |
-| `Meter.grouped([3, 2, 2], 8)` | Your own groups, each of which begins with a strong beat. |
+| `Meter.grouped([3, 2, 2], 8)` | Your own groups, each of which begins with a strong beat. All the other beats are equally weak, and the groups after the first are equally strong, so write a 4 as `2, 2` if its middle should be strong. |
 | `Meter.accented([3, 1, 2, 1], 4)` | A strength from 0 to 255 for each beat. The first has to be the highest. |
 
 ## Styles
@@ -55,7 +55,7 @@ demo/main.stet draws ladders in three meters. Build it with `stet build demo/mai
 | `ties` | 25 | The percent chance that a split is tied over at first, which makes dotted rhythms. At 0, stronger positions always get their notes first. |
 | `rests` | 15 | The percent chance that a note stops early and leaves a rest, where there's room for one. |
 
-`grow` fails if the minimum is zero or longer than the bar, or if exact timings wouldn't fit in 64 bits. Its time and memory go by how many of the shortest notes fit in the bar, so limit that if strangers choose it. A million take about 0.3 s and 250 MB. `rungs()` builds every rung, which costs the square of that number, so give it `at_most` for a very fine ladder.
+`grow` fails if the minimum is zero or longer than the bar, or if exact timings wouldn't fit in 64 bits. Its time and memory go by how many of the shortest notes fit in the bar. A million take about 0.3 s and 250 MB. If strangers choose the meter and style, limit that number, the number of beats and the length of `subdivisions`. `rungs()` builds every rung, which costs the square of that number, so give it `at_most` for a very fine ladder.
 
 ## Ladders and rhythms
 | Call | Returns |
@@ -67,7 +67,7 @@ demo/main.stet draws ladders in three meters. Build it with `stet build demo/mai
 | `rhythm.ticks` | The ticks `per_bar`, `per_beat` and `per_whole` note. `fraction(n)` gives an exact part of a whole note, and `rescale(tick, units_per_bar)` gives the nearest millisecond, sample or MIDI tick. |
 | `rhythm.difficulty` | 2 for each note, 1 for each rest, n − 1 for each split into n between a note and its beat, and 3 for each level that a shift weakens a note. |
 
-`syncopation` is the percentage of notes that come early, out of those that have room to, and is 0 unless you give it. The first note never moves, and the densest rung has no room, so the trickiest rhythms are partway up the ladder.
+`syncopation` is the percentage of notes that come early, out of those that have room to, and is 0 unless you give it. The first note never moves, and the densest rung has no room, so the trickiest rhythms are partway up the ladder. Syncopated rungs seldom come in order of difficulty, so sort them if you need that.
 
 ## What's proved
 These hold whatever the meter, style and random numbers. The claims are in proved.stet and beside the code, and their lemmas are in proofs/.
@@ -80,7 +80,7 @@ These hold whatever the meter, style and random numbers. The claims are in prove
 
 **The ladder**
 - `grow` fails exactly when the minimum is zero or longer than the bar, or when ticks fine enough for every allowed part of a beat would overflow 64 bits in a bar or a whole note. So it accepts any subdivisions with any minimum from a 32nd of a beat up to the bar, if neither number of the time signature is over 50,000.
-- The densest rung is split as far as the minimum allows.
+- In the densest rung, no allowed subdivision fits in any beat or part of one. A group of beats stays whole only if cutting it at all of its strongest beats would leave a part that's too short, though fewer cuts might fit.
 - Rung n has n notes. Before syncopation, it keeps every onset of the rungs below it, and has a higher difficulty.
 - `rungs` starts at one note and climbs by even steps, rounded down, with no repeats. Unless `at_most` is 1, it ends at the densest rung.
 - Without ties or syncopation, no position has a note while a stronger one has none.
