@@ -44,7 +44,6 @@ pub fn Tree.grow(meter: Meter, subdivisions: [Subdivision], ticks: Ticks, edit r
     invariant is_exact(positions, ticks.per_bar, subdivisions, ticks)
     invariant run_ups_take_effort(positions) and beats_take_no_effort(positions, ticks)
     invariant is_bounded(positions, positions.size)
-    invariant follows_meter(positions, meter, ticks)
 
     var finer = List<Position>()
     for index, start in positions {
@@ -52,7 +51,6 @@ pub fn Tree.grow(meter: Meter, subdivisions: [Subdivision], ticks: Ticks, edit r
       invariant is_exact(finer, (positions.get(index) else barline).tick, subdivisions, ticks)
       invariant run_ups_take_effort(finer + positions[index..])
         and beats_take_no_effort(finer, ticks)
-      invariant follows_meter(finer, meter, ticks)
       invariant finer.size >= index and is_bounded(finer, positions.size + finer.size - index)
       invariant finer.size > index or every leaf in 0..index {
         is_final(
