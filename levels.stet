@@ -2,6 +2,7 @@
 // threes, so a split has a level for each of its prime factors, smallest first.
 
 import ./meter { Positive }
+import ./timing { Subdivision }
 
 pub data Level {
   // The number of parts from one cut on this level, or a stronger one, to the next.
@@ -33,9 +34,8 @@ pub fn levels_of(parts: Size) -> List<Level> {
   levels
 }
 
-fn smallest_factor(number: Int) -> Int {
-  proved require number >= 2
-  claim 2 <= result <= number and number % result == 0
+fn smallest_factor(number: Subdivision) -> Subdivision {
+  claim result <= number and number % result == 0
 
   for factor in 2..number {
     if number % factor == 0 { return factor }
