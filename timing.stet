@@ -76,6 +76,8 @@ internal fn Ticks.new(meter: Meter, subdivisions: [Subdivision], shortest: Fract
 
   most_parts = shortest.denominator / shortest.numerator / meter.unit
   per_beat = ticks_per_beat(subdivisions, most_parts)
+
+  // No coarser ticks would do, so if these overflow, any would.
   prove every other: Positive {
     if is_fine_enough(other, meter, subdivisions, shortest) { other >= per_beat }
   }

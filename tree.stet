@@ -101,7 +101,6 @@ fn cuts_at_beats(start: Int, end: Int, meter: Meter, ticks: Ticks) -> List<Posit
 
   spec first = start / ticks.per_beat
   spec last = end / ticks.per_beat
-  prove first + 1 < last <= meter.depths.size
   first_inside = start / ticks.per_beat + 1
   inside = meter.depths[first_inside..end / ticks.per_beat]
   strongest = inside.min() else never

@@ -119,7 +119,6 @@ proof fn counted_parts_split_evenly(
       length % subdivision == 0 and splits_evenly(length / subdivision, subdivisions, shortest)
     }
   } by {
-    cancel_factor(length, subdivision, parts)
     counted_parts_split_evenly(
       length / subdivision,
       parts * subdivision,

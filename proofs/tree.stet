@@ -68,6 +68,8 @@ proof fn part_has_no_beat_inside(
 
   spec length = end - start
   part_divides_beat(length, subdivisions, ticks.per_beat)
+
+  // A beat would be on a multiple of the part's length, and there's none inside it.
   if tick % ticks.per_beat == 0 { timing.divides_in_turn(length, ticks.per_beat, tick) }
 }
 
