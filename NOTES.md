@@ -1,15 +1,7 @@
 # Notes
 
 ## Open questions about the spec
-- **What does "splitting strong positions first" order?** We take it to order the cuts: each new note goes on the strongest position that's still free, and equally strong ones are taken in random order. It could also mean that, of two equal notes, the one on the stronger beat is split first.
-- **May the first note be anticipated?** It would start in the bar before, so we say no. Every rhythm begins with a note on the downbeat.
-- **Do the subdivisions apply above the beat?** We say no. The meter alone divides the bar into beats, so 3/4 has three beats even if only halving is allowed.
-- **Is a sextuplet two threes or three twos?** We say two threes, as in 6/8. A split's strong and weak cuts go by its prime factors, smallest first, so the cuts of a split in 5 or 7 are all equally strong.
-- **How is difficulty scored?** The spec gives no formula. Ours is a rule of thumb, which hasn't been tried on players.
-- **Should a syncopated ladder get harder on every rung?** Ours only gets denser. In the default 4/4 at 50%, the score falls somewhere in 99 ladders out of 100, and the densest rung is never syncopated. The alternative is to return only the rungs that are harder than the last, which would leave out some note counts.
-- **Should one short group stop the whole bar from being split?** It does, so 2+2+2+1 eighths with a minimum of 1/4 have only the rung `7/8`. The alternative is to join the short group to a neighbor, and go on to `1/4 1/4 3/8`.
 - **Should `Meter.grouped` add accents that the user didn't give?** We say no. So 4+3 eighths can begin `1/8 1/4 1/8`, and 2+2+2+2 can give `1/4 1/2 1/4`, with no syncopation asked for, though many would hear some. The alternative is to group four or more again, as a time signature does.
-- **Should there be a size limit?** There's none, so a tiny minimum or a huge number of beats runs out of memory, which stops the importing program. The alternative is a limit that callers can raise, with a new failure for `grow` and for `Meter(…)`, which can't fail today.
 
 ## Rules that must always hold
 1. The notes and rests of a rhythm fill exactly one bar, with no gap and no overlap.
@@ -24,6 +16,9 @@
 10. Without ties or syncopation, no position has a note while a stronger one has none.
 
 ## Other rules that a user would notice
+- "Strong positions first" orders the cuts. Ties aside, each new note goes on the strongest position that's still free, and equally strong ones are taken in random order.
+- Subdivisions don't apply above the beat, so 3/4 has three beats even if only halving is allowed.
+- There's no size limit on a meter or a ladder.
 - If any part of a group of beats would be shorter than the minimum, the group isn't split at all. With a minimum of 1/2, a bar of 3/4 has one rung.
 - A ladder picks one subdivision for each beat or part of one, and keeps it on every rung.
 - A tied position gets its note after the untied positions that are one level weaker. A weak note that leads up to it waits too, so ties never make syncopation.
