@@ -12,6 +12,12 @@ fn Ladder.shown(self, note_count: Int, syncopation: Percent = 0) -> Text {
   "{@rung(note_count, syncopation) else panic("no such rung")}"
 }
 
+// The rung with its difficulty in front.
+fn Ladder.scored(self, note_count: Int, syncopation: Percent = 0) -> Text {
+  rhythm = @rung(note_count, syncopation) else panic("no such rung")
+  "{rhythm.difficulty}: {rhythm}"
+}
+
 // Every rhythm that this rung has, over many seeds.
 fn variety(meter: Meter, style: Style, note_count: Int, syncopation: Percent = 0) -> List<Text> {
   shown = List.filled_by(200, seed => ladder_of(meter, style, seed).shown(note_count, syncopation))
@@ -37,6 +43,12 @@ test "a beat that's split in four gets its middle note first" {
   fours = Style { ..plain(), subdivisions: [4] }
   expect variety(Meter(1, 4), fours, 3) == ["1/16 1/16 1/8", "1/8 1/16 1/16"]
   expect variety(Meter(1, 4), fours, 2) == ["1/8 1/8"]
+}
+
+test "a straight note isn't held across the middle of a long group, or of many groups" {
+  expect ladder_of(Meter.grouped([4, 3], 8), Style {}, seed: 26).scored(4) == "8: 3/8 1/8 1/4 1/8"
+  expect ladder_of(Meter.grouped([2, 2, 2, 3], 8), Style {}, seed: 2).scored(3)
+    == "7: 1/2 1/8 (1/8) 3/8"
 }
 
 test "there's no rung below the first or above the last" {
