@@ -32,6 +32,12 @@ spec fn has_one_downbeat(depths: [Size]) -> Bool {
   every beat, depth in depths { (depth == 0) == (beat == 0) }
 }
 
+spec fn skips_no_depth(depths: [Size]) -> Bool {
+  every depth in depths {
+    depth == 0 or any stronger in depths { stronger == depth - 1 }
+  }
+}
+
 // The usual reading of a time signature. Beats go in threes if they can, and otherwise in twos with
 // any three at the end. More than three groups are grouped again in the same way.
 pub fn Meter.new(beats: Positive, unit: Positive) -> Meter {
@@ -44,6 +50,35 @@ pub fn Meter.new(beats: Positive, unit: Positive) -> Meter {
 pub fn Meter.grouped(groups: [Positive], unit: Positive) -> Meter fails MeterProblem {
   claim fails == groups.is_empty()
   claim if succeeds { result.depths.size == groups.sum() and result.unit == unit }
+  claim if succeeds { skips_no_depth(result.depths) }
+
+  // The groups' first beats rank as the beats of a time signature do.
+  claim if succeeds {
+    every group in 0..groups.size {
+      result.depths[groups[..group].sum()] == Meter(groups.size, unit).depths[group]
+    }
+  }
+
+  // Any other beat is as far above the weakest as in a time signature the size of its group.
+  claim if succeeds {
+    every group, size in groups {
+      every beat in 1..size {
+        result.deepest() - result.depths[groups[..group].sum() + beat]
+          == Meter(size, unit).deepest() - Meter(size, unit).depths[beat]
+      }
+    }
+  }
+
+  // No accent that's added here competes with one that the user gave.
+  claim if succeeds {
+    every group, size in groups {
+      every beat in 1..size {
+        every other in 0..groups.size {
+          result.depths[groups[..other].sum()] < result.depths[groups[..group].sum() + beat]
+        }
+      }
+    }
+  }
 
   if groups.is_empty() { fail MeterProblem.no_beats }
   Meter { depths: fill_groups(groups, one_group(groups.size)), unit }
