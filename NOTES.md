@@ -1,7 +1,7 @@
 # Notes
 
 ## Open questions about the spec
-- **Should `Meter.grouped` add accents that the user didn't give?** We say no. So 4+3 eighths can begin `1/8 1/4 1/8`, and 2+2+2+2 can give `1/4 1/2 1/4`, with no syncopation asked for, though many would hear some. The alternative is to group four or more again, as a time signature does.
+None.
 
 ## Rules that must always hold
 1. The notes and rests of a rhythm fill exactly one bar, with no gap and no overlap.
@@ -14,6 +14,9 @@
 8. A meter and a style are refused only if the minimum is zero or longer than the bar, or if exact timings wouldn't fit in 64 bits. Otherwise the ladder runs from one note up to a bar that can't be split further.
 9. Before syncopation, a denser rung scores higher. On one rung, more syncopation scores higher, unless it changes nothing.
 10. Without ties or syncopation, no position has a note while a stronger one has none.
+11. With syncopation 0, no note in a grouped meter is held across a beat that README.md's rule for groups makes stronger than the note's own.
+12. Every beat that I gave as the start of a group is stronger than every beat that I didn't.
+13. A saved seed keeps its ladder from one version to the next. The exception is one from before `Meter.grouped` added accents, if I gave it four or more groups, or a group of four or more.
 
 ## Other rules that a user would notice
 - "Strong positions first" orders the cuts. Ties aside, each new note goes on the strongest position that's still free, and equally strong ones are taken in random order.

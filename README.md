@@ -43,9 +43,17 @@ demo/main.stet draws ladders in three meters. Build it with `stet build demo/mai
 ## Meters
 | Call | Meaning |
 |-|-|
-| `Meter(6, 8)` | The usual reading. Beats go in threes if they can, and otherwise in twos with any three at the end, so 7/8 is 2+2+3. |
-| `Meter.grouped([3, 2, 2], 8)` | Your own groups, each of which begins with a strong beat. All the other beats are equally weak, and the groups after the first are equally strong, so write a 4 as `2, 2` if its middle should be strong. |
+| `Meter(6, 8)` | The usual reading. Beats go in threes if they can, and otherwise in twos with any three at the end, so 7/8 is 2+2+3. More than three groups are grouped again in the same way. |
+| `Meter.grouped([3, 2, 2], 8)` | Your own groups, each of which begins with a strong beat. Long groups, and many groups, get more accents by the rule below. |
 | `Meter.accented([3, 1, 2, 1], 4)` | A strength from 0 to 255 for each beat. The first has to be the highest. |
+
+`meter.depths` has a number for each beat, which is 0 for the downbeat and greater for weaker beats. `Meter.grouped` counts as a musician does:
+- The groups' first beats rank among themselves as the beats of a time signature with that many beats do. Each is stronger than every beat that doesn't begin a group.
+- Inside a group, the other beats rank as in a time signature with as many beats as the group.
+- Between groups, count up from the weakest. Every group's weakest inner beats are equally weak, those one level up are equally strong, and so on.
+- Depths run from 0 with no number skipped.
+
+So `[4, 3]` has the depths `[0, 3, 2, 3, 1, 3, 3]`, and `[4, 4]` and `[2, 2, 2, 2]` are both `Meter(8, 8)`. Groups can't always tell which accents you meant, so use `Meter.accented` if you want others. For example, `Meter.accented([2, 0, 0, 0, 1, 0, 0], 8)` is 4+3 with no accent inside the four.
 
 ## Styles
 | Field | Default | Meaning |
@@ -94,6 +102,7 @@ These hold whatever the meter, style and random numbers. The claims are in prove
 **Strong and weak**
 - A *position* is a place where the densest rung has a note. One on a beat is as strong as the meter says, and one between beats is weaker than every beat.
 - The downbeat is the strongest beat, and a higher accent in `Meter.accented` makes a stronger one.
+- `Meter.grouped` follows all four parts of the rule above, given what `Meter(…)` says of a time signature. So every beat that begins a group is stronger than every beat that doesn't.
 
 The proofs take the strengths of the positions between beats from the tree. How those compare with one another is only tested.
 
@@ -107,7 +116,8 @@ The first three are tried on hundreds of ladders, and most of the others on exam
 - Judged by its timings alone, a beat has no syncopation unless you ask for it, with any two subdivisions from 2 to 12.
 - A position between beats is one level weaker for each split above it.
 - The finished tree nests as its splits do, with every mix of 2, 3, 4, 5 and 7, and down to a thousandth of a beat.
-- Which beats a time signature or a list of groups makes strong.
+- Which beats a time signature makes strong.
+- With syncopation 0, no note in a grouped meter is held across a stronger beat, with up to 18 groups of up to 18 beats.
 - Subdivisions, ties and rests come at the rates that you ask for, over 4,000 seeds.
 - What a tie sounds like, where a rest begins and how far a note is shifted. Changing `rests` moves no onset.
 - The points that make up a difficulty.

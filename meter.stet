@@ -1,5 +1,7 @@
 // Meters, which say how many beats a bar has and how strong each of them is.
 
+part proofs/meter
+
 pub type Positive = Int where it >= 1
 
 // A higher accent is a stronger beat. Only the order of the accents matters.
@@ -34,7 +36,7 @@ spec fn has_one_downbeat(depths: [Size]) -> Bool {
 
 spec fn skips_no_depth(depths: [Size]) -> Bool {
   every depth in depths {
-    depth == 0 or any stronger in depths { stronger == depth - 1 }
+    every stronger in 0..depth { depths.has(stronger) }
   }
 }
 
@@ -46,7 +48,8 @@ pub fn Meter.new(beats: Positive, unit: Positive) -> Meter {
   Meter { depths: usual_depths(beats), unit }
 }
 
-// A bar of groups that each begin with a strong beat, such as [3, 2, 2] for a 7/8 of 3+2+2.
+// A bar of groups that each begin with a strong beat, such as [3, 2, 2] for a 7/8 of 3+2+2. The
+// groups, and the beats inside each, are counted as the beats of a time signature are.
 pub fn Meter.grouped(groups: [Positive], unit: Positive) -> Meter fails MeterProblem {
   claim fails == groups.is_empty()
   claim if succeeds { result.depths.size == groups.sum() and result.unit == unit }
@@ -81,7 +84,7 @@ pub fn Meter.grouped(groups: [Positive], unit: Positive) -> Meter fails MeterPro
   }
 
   if groups.is_empty() { fail MeterProblem.no_beats }
-  Meter { depths: fill_groups(groups, one_group(groups.size)), unit }
+  Meter { depths: grouped_depths(groups), unit }
 }
 
 // A bar with an accent for each beat, such as [3, 1, 2, 1] for 4/4.
@@ -108,7 +111,12 @@ pub fn Meter.beats(self) -> Positive { @depths.size }
 // The depth of the weakest beats.
 internal fn Meter.deepest(self) -> Size { deepest_of(@depths) }
 
-fn deepest_of(depths: [Size]) -> Size { depths.max() else 0 }
+fn deepest_of(depths: [Size]) -> Size {
+  claim depths.is_empty() or depths.has(result)
+  claim every depth in depths { depth <= result }
+
+  depths.max() else 0
+}
 
 fn one_group(beats: Positive) -> List<Size> { List.filled_by(beats, beat => min(beat, 1)) }
 
@@ -116,7 +124,7 @@ fn usual_depths(beats: Positive) -> List<Size> {
   decreases beats
   claim result.size == beats
   claim every depth in result { depth < 63 and (1 << depth) <= beats }
-  claim has_one_downbeat(result)
+  claim has_one_downbeat(result) and skips_no_depth(result)
 
   if beats <= 3 { return one_group(beats) }
 
@@ -128,12 +136,15 @@ fn usual_depths(beats: Positive) -> List<Size> {
 
 // Returns the depth of every beat, given that of the first beat in each group.
 fn fill_groups(groups: [Positive], first_depths: [Size]) -> List<Size> {
+  // A longer group would need strong beats of its own.
+  proved require every size in groups { size <= 3 }
   require first_depths.size == groups.size
   proved require every depth in first_depths { depth < deepest_beat }
   proved require has_one_downbeat(first_depths)
   claim result.size == groups.sum() and result.size >= groups.size
   claim every depth in result { depth <= deepest_of(first_depths) + 1 }
   claim has_one_downbeat(result)
+  claim every depth in first_depths { result.has(depth) }
 
   weak = deepest_of(first_depths) + 1
   var depths = List<Size>()
@@ -143,4 +154,63 @@ fn fill_groups(groups: [Positive], first_depths: [Size]) -> List<Size> {
   }
 
   depths
+}
+
+// Counts each group as a bar of its own, and then moves its inner beats down until every group's
+// weakest are equally weak, and all are below the groups' first beats.
+fn grouped_depths(groups: [Positive]) -> List<Size> {
+  proved require groups.size >= 1
+  claim result.size == groups.sum() and result.size >= 1
+  claim every depth in result { depth <= deepest_beat }
+  claim has_one_downbeat(result) and skips_no_depth(result)
+  claim every group, size in groups {
+    holds_group(
+      result,
+      groups[..group].sum(),
+      usual_depths(groups.size)[group],
+      usual_depths(size),
+      deepest_of(result),
+    )
+  }
+
+  claim every size in groups {
+    deepest_of(usual_depths(groups.size)) + deepest_of(usual_depths(size)) <= deepest_of(result)
+  }
+
+  first_depths = usual_depths(groups.size)
+  bars = groups.map(usual_depths)
+
+  // The longest group needn't have the most levels, since 8 has more than 9.
+  weakest = deepest_of(first_depths) + deepest_of(bars.map(deepest_of))
+  var depths = List<Size>()
+  for group, bar in bars {
+    invariant depths.size == groups[..group].sum() and depths.size >= group
+    invariant has_one_downbeat(depths) and every depth in depths { depth <= weakest }
+    invariant every done in 0..group {
+      holds_group(depths, groups[..done].sum(), first_depths[done], bars[done], weakest)
+    }
+
+    drop = weakest - deepest_of(bar)
+    depths.push(first_depths[group])
+    depths.append(bar[1..].map(depth => Size(depth + drop)))
+  }
+
+  proof groups_use_every_depth(depths, groups, first_depths, bars, weakest)
+  depths
+}
+
+// Whether the beats from `start` on are those of `bar`, with the first at `first_depth` and the
+// others moved down so that the weakest are at `weakest`.
+spec fn holds_group(
+  depths: [Size],
+  start: Int,
+  first_depth: Size,
+  bar: [Size],
+  weakest: Int,
+) -> Bool {
+  0 <= start < start + bar.size <= depths.size
+    and depths[start] == first_depth
+    and every beat in 1..bar.size {
+      weakest - depths[start + beat] == deepest_of(bar) - bar[beat]
+    }
 }

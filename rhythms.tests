@@ -12,6 +12,8 @@ fn Ladder.shown(self, note_count: Int, syncopation: Percent = 0) -> Text {
   "{@rung(note_count, syncopation) else panic("no such rung")}"
 }
 
+fn Ladder.all_shown(self) -> List<Text> { @rungs().map(rhythm => "{rhythm}") }
+
 // The rung with its difficulty in front.
 fn Ladder.scored(self, note_count: Int, syncopation: Percent = 0) -> Text {
   rhythm = @rung(note_count, syncopation) else panic("no such rung")
@@ -49,6 +51,28 @@ test "a straight note isn't held across the middle of a long group, or of many g
   expect ladder_of(Meter.grouped([4, 3], 8), Style {}, seed: 26).scored(4) == "8: 3/8 1/8 1/4 1/8"
   expect ladder_of(Meter.grouped([2, 2, 2, 3], 8), Style {}, seed: 2).scored(3)
     == "7: 1/2 1/8 (1/8) 3/8"
+}
+
+test "4+3 is split between its groups, and then in the middle of the four" (seed: Int) {
+  ladder = ladder_of(Meter.grouped([4, 3], 8), Style { ..plain(), shortest: Fraction(1, 8) }, seed)
+  expect ladder.scored(1) == "2: 7/8"
+  expect ladder.scored(2) == "4: 1/2 3/8"
+  expect ladder.scored(3) == "6: 1/4 1/4 3/8"
+  expect ladder.scored(2, syncopation: 100) is "7: 1/4 <5/8" | "10: 3/8 <1/2"
+}
+
+test "a short group only keeps its own part of the bar whole" (seed: Int) {
+  quarters = Style { shortest: Fraction(1, 4), rests: 0 }
+  expect ladder_of(Meter.grouped([2, 2, 2, 1], 8), quarters, seed).all_shown()
+    == ["7/8", "1/2 3/8", "1/4 1/4 3/8"]
+  expect ladder_of(Meter.grouped([2, 2, 1], 8), quarters, seed).all_shown() == ["5/8"]
+  expect ladder_of(Meter.grouped([4, 1], 8), quarters, seed).all_shown() == ["5/8"]
+}
+
+test "accents are taken as they're given, even for a long group" {
+  meter = Meter.accented([2, 0, 0, 0, 1, 0, 0], 8)
+  expect meter.depths == [0, 2, 2, 2, 1, 2, 2]
+  expect ladder_of(meter, Style {}, seed: 26).shown(4) == "1/8 1/4 1/8 3/8"
 }
 
 test "there's no rung below the first or above the last" {
