@@ -176,6 +176,13 @@ test "sixteenths are as hard whether they come from a split in four or from two 
   expect difficulty_of("3/16 <5/16", style, syncopation: 100) == 12
 }
 
+test "a beat that's split in 25 is five fives" (seed: Int) {
+  style = Style { ..plain(), subdivisions: [25], shortest: Fraction(1, 100) }
+  ladder = ladder_of(Meter(1, 4), style, seed)
+  expect ladder.scored(5) == "26: 1/20 1/20 1/20 1/20 1/20"
+  expect ladder.rung(25)?.difficulty == 226
+}
+
 fn note_counts(rhythms: [Rhythm]) -> List<Int> { rhythms.map(rhythm => rhythm.notes.size) }
 
 test "a shorter ladder takes even steps from the first rung to the last" {
