@@ -73,7 +73,7 @@ So `[4, 3]` has the depths `[0, 3, 2, 3, 1, 3, 3]`, and `[4, 4]` and `[2, 2, 2, 
 | `ladder.rungs(syncopation, at_most)` | Every rung from sparsest to densest, or that many at even steps. |
 | `rhythm.notes` | Each note's `start`, its `length`, the `rest` after it and how `early` it comes, in ticks. |
 | `rhythm.ticks` | The ticks `per_bar`, `per_beat` and `per_whole` note. `fraction(n)` gives an exact part of a whole note, and `rescale(tick, units_per_bar)` gives the nearest millisecond, sample or MIDI tick. |
-| `rhythm.difficulty` | 2 for each note, 1 for each rest, n − 1 for each split into n between a note and its beat, and 3 for each level that a shift weakens a note. |
+| `rhythm.difficulty` | 2 for each note, 1 for each rest, n − 1 for each split into n between a note and its beat (the note's *effort*), and 3 for each level that a shift weakens a note. |
 
 `syncopation` is the percentage of notes that come early, out of those that have room to, and is 0 unless you give it. The first note never moves, and the densest rung has no room, so the trickiest rhythms are partway up the ladder. Syncopated rungs seldom come in order of difficulty, so sort them if you need that.
 
@@ -103,8 +103,9 @@ These hold whatever the meter, style and random numbers. The claims are in prove
 - A *position* is a place where the densest rung has a note. One on a beat is as strong as the meter says, and one between beats is weaker than every beat.
 - The downbeat is the strongest beat, and a higher accent in `Meter.accented` makes a stronger one.
 - `Meter.grouped` follows all four parts of the rule above, given what `Meter(…)` says of a time signature. So every beat that begins a group is stronger than every beat that doesn't.
+- A split into any number of parts has a level for each prime factor, smallest first. Each cut is exactly as many levels down as that makes it, counting from the weakest of the meter's beats and the split's two ends. Its effort is that of the harder end, plus n − 1 for each factor n on the way.
 
-The proofs take the strengths of the positions between beats from the tree. How those compare with one another is only tested.
+That last claim is about one split. How positions from different splits compare in the finished tree is only tested, and the other proofs take those strengths from the tree.
 
 **Panics and endless loops**
 - Every call ends, and no index or sum in the package's own code goes out of range.
@@ -114,7 +115,7 @@ The proofs take the strengths of the positions between beats from the tree. How 
 ## What's only tested
 The first three are tried on hundreds of ladders, and most of the others on examples:
 - Judged by its timings alone, a beat has no syncopation unless you ask for it, with any two subdivisions from 2 to 12.
-- A position between beats is one level weaker for each split above it.
+- In the finished tree, a position between beats is one level weaker for each split above it.
 - The finished tree nests as its splits do, with every mix of 2, 3, 4, 5 and 7, and down to a thousandth of a beat.
 - Which beats a time signature makes strong.
 - With syncopation 0, no note in a grouped meter is held across a stronger beat, with up to 18 groups of up to 18 beats.

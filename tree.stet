@@ -4,7 +4,7 @@
 part tree_terms, proofs/tree
 
 import random { Rng }
-import ./levels { levels_of }
+import ./levels { cut_depth, cut_effort, levels_of }
 import ./meter { Meter, deepest_beat }
 import ./timing { Subdivision, Ticks, splits_evenly }
 
@@ -138,15 +138,22 @@ fn subdivide(
   ticks: Ticks,
   edit rng: Rng,
 ) -> List<Position> {
+  spec depth_above = max(weakest_beat, max(start.depth, end.depth))
+  spec effort_above = max(start.effort, end.effort)
+
   proved require 0 <= start.tick and end.tick - start.tick <= ticks.per_beat
-  proved require max(weakest_beat, max(start.depth, end.depth)) <= 2 * Size.max_items()
-  proved require max(start.effort, end.effort) <= Size.max_items()
+  proved require depth_above <= 2 * Size.max_items() and effort_above <= Size.max_items()
   proved require is_exact_leaf(start.tick, end.tick, subdivisions, ticks)
   claim is_spaced(result, start.tick + ticks.shortest, end.tick, ticks.shortest)
   claim is_exact([start] + result, end.tick, subdivisions, ticks)
+  claim every index, cut in result {
+    cut.depth == depth_above + cut_depth(index + 1, result.size + 1)
+      and cut.effort == effort_above + cut_effort(index + 1, result.size + 1)
+  }
+
+  // These bounds keep the whole tree's depths and efforts from overflowing.
   claim every cut in result {
-    1 <= cut.depth - max(weakest_beat, max(start.depth, end.depth)) <= result.size
-      and 1 <= cut.effort - max(start.effort, end.effort) <= result.size
+    1 <= cut.depth - depth_above <= result.size and 1 <= cut.effort - effort_above <= result.size
   }
 
   claim weaker_is_harder(result)
