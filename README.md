@@ -98,6 +98,7 @@ These hold whatever the meter, style and random numbers. The claims are in prove
 - It shifts the share that you ask for, rounded up, of the notes that have a free and weaker position just ahead of them. At 0 it shifts none.
 - More of it keeps every shift that less of it made, and raises the difficulty unless the rhythm stays the same.
 - A note is syncopated, meaning that a stronger position goes by before the next note, exactly if it was shifted.
+- At 0, no note is held across a beat that the meter makes stronger than the note's own, even a beat that the minimum leaves without a note. One that starts between beats is held across none.
 
 **Strong and weak**
 - A *position* is a place where the densest rung has a note. One on a beat is as strong as the meter says, and one between beats is weaker than every beat.
@@ -118,7 +119,6 @@ The first three are tried on hundreds of ladders, and most of the others on exam
 - In the finished tree, a position between beats is one level weaker for each split above it.
 - The finished tree nests as its splits do, with every mix of 2, 3, 4, 5 and 7, and down to a thousandth of a beat.
 - Which beats a time signature makes strong.
-- With syncopation 0, no note in a grouped meter is held across a stronger beat, with up to 18 groups of up to 18 beats.
 - Subdivisions, ties and rests come at the rates that you ask for, over 4,000 seeds.
 - What a tie sounds like, where a rest begins and how far a note is shifted. Changing `rests` moves no onset.
 - The points that make up a difficulty.

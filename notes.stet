@@ -1,5 +1,6 @@
 // A finished bar, as its player sees it.
 
+import ./meter { Meter }
 import ./timing { Ticks, fraction_text }
 import ./tree { Position }
 
@@ -63,6 +64,15 @@ internal spec fn Note.is_syncopated(self, positions: [Position]) -> Bool {
     own.tick == @start and any passed in positions {
       @start < passed.tick < @start + @length + @rest and passed.depth < own.depth
     }
+  }
+}
+
+// Whether a beat that's stronger than the note's own goes by before the next note. Every beat is
+// stronger than a note that starts between two.
+internal spec fn Note.crosses_stronger_beat(self, meter: Meter, per_beat: Int) -> Bool {
+  any beat, depth in meter.depths {
+    @start < beat * per_beat < @start + @length + @rest
+      and not any own, own_depth in meter.depths { own * per_beat == @start and own_depth <= depth }
   }
 }
 

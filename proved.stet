@@ -242,6 +242,18 @@ pub fn untied_ladder(meter: Meter, style: Style, edit rng: Rng) -> Ladder {
   ladder
 }
 
+// Rule 11, for any meter. It goes by the meter's own beats, even those that the minimum leaves out
+// of the tree.
+pub fn straight_rung(meter: Meter, style: Style, edit rng: Rng, note_count: Int) -> Rhythm? {
+  claim if succeeds and result is some(rhythm) {
+    every note in rhythm.notes { not note.crosses_stronger_beat(meter, rhythm.ticks.per_beat) }
+  }
+
+  ladder = rhythms.grow(meter, edit rng, style)
+  proof rhythms.straight_rung_keeps_to_meter(ladder, meter, note_count)
+  ladder.rung(note_count)
+}
+
 // Rule 1, in a player's own units. The bar is still exactly filled, and nothing runs backward.
 pub proof fn rescaling_keeps_the_bar(ticks: Ticks, units: Positive, earlier: Int, later: Int) {
   require 0 <= earlier <= later <= ticks.per_bar

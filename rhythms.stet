@@ -15,7 +15,7 @@ import ./notes
 import ./order
 import ./syncopation { Push, anticipate, choose_pushes, more_keeps_every_move, notes_with_room }
 import ./timing
-import ./tree { Position, Tree, follows_meter }
+import ./tree { Position, Tree, follows_meter, hides_only_weaker_beats }
 
 pub type Percent = chance.Percent
 pub type Meter = meter.Meter
@@ -58,6 +58,9 @@ pub fn grow(meter: Meter, edit rng: Rng, style: Style = Style {}) -> Ladder fail
   claim if succeeds { timing.fits_in_bar(style.shortest, meter) }
   claim if succeeds {
     follows_meter(result.tree.positions, meter, result.tree.ticks)
+      and hides_only_weaker_beats(
+        result.tree.positions, result.tree.ticks.per_bar, meter, result.tree.ticks,
+      )
   }
 
   ticks = timing.Ticks.new(meter, style.subdivisions, style.shortest)

@@ -31,6 +31,7 @@ pub fn Tree.grow(meter: Meter, subdivisions: [Subdivision], ticks: Ticks, edit r
   claim is_exact(result.positions, ticks.per_bar, subdivisions, ticks)
   claim is_full(result.positions, meter, subdivisions, ticks)
   claim follows_meter(result.positions, meter, ticks)
+  claim hides_only_weaker_beats(result.positions, ticks.per_bar, meter, ticks)
 
   barline = Position { tick: ticks.per_bar, depth: 0 }
   weakest_beat = meter.deepest()
@@ -44,6 +45,7 @@ pub fn Tree.grow(meter: Meter, subdivisions: [Subdivision], ticks: Ticks, edit r
     invariant is_exact(positions, ticks.per_bar, subdivisions, ticks)
     invariant run_ups_take_effort(positions) and beats_take_no_effort(positions, ticks)
     invariant is_bounded(positions, positions.size)
+    invariant hides_only_weaker_beats(positions, ticks.per_bar, meter, ticks)
 
     var finer = List<Position>()
     for index, start in positions {
@@ -52,6 +54,12 @@ pub fn Tree.grow(meter: Meter, subdivisions: [Subdivision], ticks: Ticks, edit r
       invariant run_ups_take_effort(finer + positions[index..])
         and beats_take_no_effort(finer, ticks)
       invariant finer.size >= index and is_bounded(finer, positions.size + finer.size - index)
+      invariant hides_only_weaker_beats(
+        finer,
+        (positions.get(index) else barline).tick,
+        meter,
+        ticks,
+      )
       invariant finer.size > index or every leaf in 0..index {
         is_final(
           positions[leaf].tick,
@@ -69,6 +77,12 @@ pub fn Tree.grow(meter: Meter, subdivisions: [Subdivision], ticks: Ticks, edit r
         subdivide(start, end, weakest_beat, subdivisions, ticks, edit rng)
       }
 
+      prove passes_only_weaker_beats(cuts, start.tick, end.tick, meter, ticks) by {
+        if end.tick - start.tick <= ticks.per_beat {
+          part_passes_no_beat(cuts, start.tick, end.tick, meter, subdivisions, ticks)
+        }
+      }
+
       prove is_exact([start] + cuts, end.tick, subdivisions, ticks) by {
         if end.tick - start.tick > ticks.per_beat {
           groups_are_exact([start] + cuts, end.tick, subdivisions, ticks)
@@ -76,6 +90,11 @@ pub fn Tree.grow(meter: Meter, subdivisions: [Subdivision], ticks: Ticks, edit r
       }
 
       proof exact_leaves_join(finer, [start] + cuts, end.tick, subdivisions, ticks)
+      prove outranks_beats_until(start, end.tick, meter, ticks) by {
+        leaf_outranks_its_beats(positions, index, meter, ticks)
+      }
+
+      proof cuts_hide_only_weaker_beats(finer, start, cuts, end.tick, meter, ticks)
       prove finer + positions[index..] == finer + [start] + positions[index + 1..]
       proof cuts_keep_efforts(finer + [start], cuts, positions[index + 1..])
       finer.push(start)
@@ -95,6 +114,7 @@ fn cuts_at_beats(start: Int, end: Int, meter: Meter, ticks: Ticks) -> List<Posit
   claim is_spaced(result, start + ticks.shortest, end, ticks.shortest)
   claim every cut in result { cut.tick % ticks.per_beat == 0 and cut.effort == 0 }
   claim follows_meter(result, meter, ticks)
+  claim passes_only_weaker_beats(result, start, end, meter, ticks)
   claim if result.is_empty() {
     has_short_part(start / ticks.per_beat, end / ticks.per_beat, meter, ticks)
   }
@@ -110,6 +130,11 @@ fn cuts_at_beats(start: Int, end: Int, meter: Meter, ticks: Ticks) -> List<Posit
     invariant previous >= start and previous == previous_beat * ticks.per_beat
     invariant previous_beat <= first + offset and is_edge(previous_beat, first, last, meter)
     invariant cuts.size > 0 or not inside[..offset].has(strongest)
+    invariant every cut in cuts { cut.depth == strongest }
+    invariant every beat in first_inside..first_inside + offset {
+      meter.depths[beat] > strongest or any cut in cuts { cut.tick == beat * ticks.per_beat }
+    }
+
     invariant is_spaced(
       cuts,
       start + ticks.shortest,

@@ -112,6 +112,43 @@ pub spec fn follows_meter(positions: [Position], meter: Meter, ticks: Ticks) -> 
   }
 }
 
+// Whether each beat that isn't a position is weaker than the start of the leaf that it's in.
+pub spec fn hides_only_weaker_beats(
+  positions: [Position],
+  end: Int,
+  meter: Meter,
+  ticks: Ticks,
+) -> Bool {
+  opaque
+  every index, start in positions {
+    outranks_beats_until(start, leaf_end(positions, index, end), meter, ticks)
+  }
+}
+
+pub spec fn outranks_beats_until(start: Position, end: Int, meter: Meter, ticks: Ticks) -> Bool {
+  opaque
+  every beat, depth in meter.depths {
+    if start.tick < beat * ticks.per_beat < end { start.depth < depth }
+  }
+}
+
+// Whether each beat inside `start..end` is one of the cuts, or weaker than all of them.
+spec fn passes_only_weaker_beats(
+  cuts: [Position],
+  start: Int,
+  end: Int,
+  meter: Meter,
+  ticks: Ticks,
+) -> Bool {
+  opaque
+  every beat, depth in meter.depths {
+    if start < beat * ticks.per_beat < end {
+      (any cut in cuts { cut.tick == beat * ticks.per_beat })
+        or every cut in cuts { cut.depth < depth }
+    }
+  }
+}
+
 // Whether every position from `from` up to `home` is weaker than `home`.
 pub spec fn is_run_up(positions: [Position], from: Int, home: Int) -> Bool {
   0 <= from <= home < positions.size

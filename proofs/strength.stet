@@ -72,3 +72,62 @@ internal proof fn rung_strikes_strongest(ladder: Ladder, note_count: Int) {
     }
   }
 }
+
+// The last position that isn't after this tick.
+spec fn leaf_at(positions: [Position], tick: Int, end: Int) -> Int {
+  require 1 <= end <= positions.size, positions[0].tick <= tick
+  claim 0 <= result < end and positions[result].tick <= tick
+  claim result + 1 == end or tick < positions[result + 1].tick
+
+  if positions[end - 1].tick <= tick { end - 1 } else { leaf_at(positions, tick, end - 1) }
+}
+
+proof fn straight_note_crosses_no_stronger_beat(ladder: Ladder, meter: Meter, note: Note) {
+  spec positions = ladder.tree.positions
+  spec ticks = ladder.tree.ticks
+
+  require follows_meter(positions, meter, ticks),
+    hides_only_weaker_beats(positions, ticks.per_bar, meter, ticks)
+  require ladder.is_on_grid(note),
+    not note.is_syncopated(positions),
+    note.start + note.length + note.rest <= ticks.per_bar
+
+  claim not note.crosses_stronger_beat(meter, ticks.per_beat)
+
+  if positions.first_where(position => position.tick == note.start) is some(own) {
+    prove every beat, depth in meter.depths {
+      if note.start < beat * ticks.per_beat < note.start + note.length + note.rest {
+        own.depth <= depth
+      }
+    } by {
+      spec leaf = leaf_at(positions, beat * ticks.per_beat, positions.size)
+      prove tree.outranks_beats_until(
+        positions[leaf],
+        tree.leaf_end(positions, leaf, ticks.per_bar),
+        meter,
+        ticks,
+      )
+      prove positions[leaf].depth <= depth
+      prove own.tick <= positions[leaf].tick
+      prove own.depth <= positions[leaf].depth
+    }
+  }
+}
+
+internal proof fn straight_rung_keeps_to_meter(ladder: Ladder, meter: Meter, note_count: Int) {
+  spec ticks = ladder.tree.ticks
+
+  require follows_meter(ladder.tree.positions, meter, ticks),
+    hides_only_weaker_beats(ladder.tree.positions, ticks.per_bar, meter, ticks)
+
+  claim if ladder.rung(note_count) is some(rhythm) {
+    every note in rhythm.notes { not note.crosses_stronger_beat(meter, rhythm.ticks.per_beat) }
+  }
+
+  only_shifts_syncopate(ladder, note_count, 0)
+  if ladder.rung(note_count) is some(rhythm) {
+    prove every note in rhythm.notes { not note.crosses_stronger_beat(meter, ticks.per_beat) } by {
+      straight_note_crosses_no_stronger_beat(ladder, meter, note)
+    }
+  }
+}

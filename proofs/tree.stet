@@ -86,3 +86,54 @@ proof fn cuts_keep_efforts(left: [Position], cuts: [Position], right: [Position]
 
   claim run_ups_take_effort(left + cuts + right)
 }
+
+proof fn part_passes_no_beat(
+  cuts: [Position],
+  start: Int,
+  end: Int,
+  meter: Meter,
+  subdivisions: [Subdivision],
+  ticks: Ticks,
+) {
+  require 0 <= start, end <= start + ticks.per_beat, is_exact_leaf(start, end, subdivisions, ticks)
+  claim passes_only_weaker_beats(cuts, start, end, meter, ticks)
+
+  prove every beat in 0..meter.depths.size { not (start < beat * ticks.per_beat < end) } by {
+    if start < beat * ticks.per_beat < end {
+      part_has_no_beat_inside(start, end, beat * ticks.per_beat, subdivisions, ticks)
+    }
+  }
+}
+
+proof fn leaf_outranks_its_beats(positions: [Position], index: Int, meter: Meter, ticks: Ticks) {
+  require 0 <= index < positions.size,
+    hides_only_weaker_beats(positions, ticks.per_bar, meter, ticks)
+  claim outranks_beats_until(
+    positions[index],
+    leaf_end(positions, index, ticks.per_bar),
+    meter,
+    ticks,
+  )
+}
+
+proof fn cuts_hide_only_weaker_beats(
+  left: [Position],
+  start: Position,
+  cuts: [Position],
+  end: Int,
+  meter: Meter,
+  ticks: Ticks,
+) {
+  spec right = [start] + cuts
+
+  require hides_only_weaker_beats(left, start.tick, meter, ticks),
+    outranks_beats_until(start, end, meter, ticks)
+  require is_spaced(cuts, start.tick + ticks.shortest, end, ticks.shortest),
+    passes_only_weaker_beats(cuts, start.tick, end, meter, ticks)
+
+  claim hides_only_weaker_beats(left + [start] + cuts, end, meter, ticks)
+
+  prove every index, position in right {
+    outranks_beats_until(position, leaf_end(right, index, end), meter, ticks)
+  }
+}
