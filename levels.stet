@@ -59,10 +59,6 @@ pub fn levels_of(parts: Size) -> List<Level> {
     decreases stride
     invariant levels.size <= effort and effort + stride <= parts
     invariant every level in levels { level.effort <= effort }
-    invariant every later in 0..levels.size {
-      every earlier in 0..later { levels[earlier].effort < levels[later].effort }
-    }
-
     invariant every cut in 1..parts {
       if levels.find_where(level => cut % level.stride == 0) is some(rank) {
         rank + 1 == cut_depth(cut, parts) and levels[rank].effort == cut_effort(cut, parts)

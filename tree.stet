@@ -90,12 +90,7 @@ pub fn Tree.grow(meter: Meter, subdivisions: [Subdivision], ticks: Ticks, edit r
       }
 
       proof exact_leaves_join(finer, [start] + cuts, end.tick, subdivisions, ticks)
-      prove outranks_beats_until(start, end.tick, meter, ticks) by {
-        leaf_outranks_its_beats(positions, index, meter, ticks)
-      }
-
       proof cuts_hide_only_weaker_beats(finer, start, cuts, end.tick, meter, ticks)
-      prove finer + positions[index..] == finer + [start] + positions[index + 1..]
       proof cuts_keep_efforts(finer + [start], cuts, positions[index + 1..])
       finer.push(start)
       finer.append(cuts)

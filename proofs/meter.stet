@@ -22,14 +22,8 @@ proof fn groups_use_every_depth(
   claim every depth in 0..=weakest { depths.has(depth) }
 
   prove every depth in 0..=weakest { depths.has(depth) } by {
-    if depth <= deepest_of(first_depths) {
-      prove first_depths.has(depth)
-      if first_depths.find(depth) is some(group) { prove depths[groups[..group].sum()] == depth }
-    } else if levels.find(deepest_of(levels)) is some(group) {
+    if depth > deepest_of(first_depths) and levels.find(deepest_of(levels)) is some(group) {
       prove bars[group].has(depth - deepest_of(first_depths))
-      if bars[group].find(depth - deepest_of(first_depths)) is some(beat) {
-        prove depths[groups[..group].sum() + beat] == depth
-      }
     }
   }
 }

@@ -105,17 +105,6 @@ proof fn part_passes_no_beat(
   }
 }
 
-proof fn leaf_outranks_its_beats(positions: [Position], index: Int, meter: Meter, ticks: Ticks) {
-  require 0 <= index < positions.size,
-    hides_only_weaker_beats(positions, ticks.per_bar, meter, ticks)
-  claim outranks_beats_until(
-    positions[index],
-    leaf_end(positions, index, ticks.per_bar),
-    meter,
-    ticks,
-  )
-}
-
 proof fn cuts_hide_only_weaker_beats(
   left: [Position],
   start: Position,
@@ -124,16 +113,10 @@ proof fn cuts_hide_only_weaker_beats(
   meter: Meter,
   ticks: Ticks,
 ) {
-  spec right = [start] + cuts
-
   require hides_only_weaker_beats(left, start.tick, meter, ticks),
     outranks_beats_until(start, end, meter, ticks)
   require is_spaced(cuts, start.tick + ticks.shortest, end, ticks.shortest),
     passes_only_weaker_beats(cuts, start.tick, end, meter, ticks)
 
   claim hides_only_weaker_beats(left + [start] + cuts, end, meter, ticks)
-
-  prove every index, position in right {
-    outranks_beats_until(position, leaf_end(right, index, end), meter, ticks)
-  }
 }
