@@ -17,6 +17,9 @@ None.
 11. With syncopation 0, no note in a grouped meter is held across a beat that README.md's rule for groups makes stronger than the note's own.
 12. Every beat that I gave as the start of a group is stronger than every beat that I didn't.
 13. A saved seed keeps its ladder from one version to the next. The exception is one from before `Meter.grouped` added accents, if I gave it four or more groups, or a group of four or more.
+14. Each step of a course is harder than the one before, and undoes nothing. It keeps every note, and a note that's early stays where it is.
+15. Every step of a course keeps rules 1, 2 and 4, as any rhythm does.
+16. A course ends exactly on its goal, and so do its lessons.
 
 ## Other rules that a user would notice
 - "Strong positions first" orders the cuts. Ties aside, each new note goes on the strongest position that's still free, and equally strong ones are taken in random order.
@@ -26,9 +29,10 @@ None.
 - A ladder picks one subdivision for each beat or part of one, and keeps it on every rung.
 - A tied position gets its note after the untied positions that are one level weaker. A weak note that leads up to it waits too, so ties never make syncopation.
 - A note that leaves a rest stops on the strongest position that it covers, or the last of several. Changing `rests` moves no onset.
-- A shifted note moves to a weaker position, one or two levels down the tree, or less far if another note is in the way.
+- A shifted note moves to a weaker position, one or two levels down the tree, or less far if another note is in the way. In a course it moves to where the goal has it, even if the note that's in its way there hasn't been added yet.
 - The number of shifted notes is rounded up, so any syncopation above 0 shifts a note if one has room.
 - With syncopation, a denser rung can score lower than a sparser one, since it has less room for shifts.
+- Two courses on one ladder needn't share their early steps, since the goal decides which notes come early, and when.
 - Every ladder of one meter and style has the same ticks, but with mixed subdivisions their numbers of rungs can differ.
 - `ties` is the chance for a split whose part doesn't itself begin with a tie. One whose part does is never tied, so 100 doesn't tie everything.
 - `rescale` rounds a time that's halfway between two units to the even one.
