@@ -132,8 +132,12 @@ pub fn Ladder.rung(self, note_count: Int, syncopation: Percent = 0) -> Rhythm? {
   if not (1 <= note_count <= @size()) { return none }
 
   homes = @onsets(note_count)
-  starts = anticipate(@tree, @pushes, homes, syncopation)
-  notes = List.filled_by(note_count, index => {
+  @rhythm(homes, anticipate(@tree, @pushes, homes, syncopation))
+}
+
+// The rhythm whose notes belong at the positions `homes`, and are struck at `starts`.
+fn Ladder.rhythm(self, homes: [Size], starts: [Size]) -> Rhythm {
+  notes = List.filled_by(homes.size, index => {
     @note(homes[index], starts[index], starts.get(index + 1) else @size())
   })
 
