@@ -5,7 +5,7 @@ pub module
 must only panic explicitly
 must terminate
 
-part proofs/rhythms, proofs/scores, proofs/strength
+part course, proofs/rhythms, proofs/scores, proofs/strength
 
 import random { Rng }
 import ./chance
@@ -13,10 +13,13 @@ import ./difficulty { points, rest_points }
 import ./meter
 import ./notes
 import ./order
+import ./schedule
 import ./syncopation { Push, anticipate, choose_pushes, more_keeps_every_move, notes_with_room }
 import ./timing
 import ./tree { Position, Tree, follows_meter, hides_only_weaker_beats }
 
+pub type Change = schedule.Change
+pub type ChangeKind = schedule.ChangeKind
 pub type Percent = chance.Percent
 pub type Meter = meter.Meter
 pub type MeterProblem = meter.MeterProblem

@@ -1,0 +1,118 @@
+// Examples of courses, through the calls that a user has.
+
+import random
+import rhythms { Course, Fraction, Ladder, Meter, Percent, Step, Style }
+
+// The README's ladder, unless it's given another meter, style or seed.
+fn ladder_of(meter: Meter = Meter(4, 4), style: Style = Style {}, seed: Int = 7) -> Ladder {
+  var rng = random.new(seed)
+  rhythms.grow(meter, edit rng, style)
+}
+
+fn course_to(note_count: Int, syncopation: Percent = 0, start: Int = 1) -> Course {
+  ladder_of().course(note_count, syncopation, start) else panic("no such course")
+}
+
+fn steps(course: Course) -> List<Step> {
+  List.filled_by(course.size(), index => course.step(index + 1) else panic("no such step"))
+}
+
+fn difficulties(steps: [Step]) -> List<Int> { steps.map(step => step.rhythm.difficulty) }
+
+fn shown(steps: [Step]) -> List<Text> { steps.map(step => "{step.rhythm}") }
+
+// Notes are counted from 1 here.
+fn changes(steps: [Step]) -> List<Text> {
+  steps.map(step => match step.change {
+    some(change) => "{change.note + 1} {change.kind.name}"
+    none => "none"
+  })
+}
+
+test "each step adds a note or brings one early" {
+  all = steps(course_to(5, syncopation: 50))
+  expect all.map(step => step.number) == [1, 2, 3, 4, 5, 6, 7]
+  expect shown(all) == [
+    "1",
+    "1/2 1/2",
+    "1/2 1/4 1/4",
+    "1/2 3/16 <5/16",
+    "3/8 1/8 3/16 <5/16",
+    "3/8 1/8 1/8 1/16 <5/16",
+    "3/8 1/8 1/16 <1/8 <5/16",
+  ]
+
+  expect difficulties(all) == [2, 4, 6, 14, 17, 20, 24]
+  expect changes(all) == ["none", "2 added", "3 added", "3 early", "2 added", "4 added", "4 early"]
+}
+
+test "there's no step before the first or after the last" {
+  expect course_to(5, syncopation: 50).step(each(Int.min_value(), -1, 0, 8, Int.max_value()))
+    is none
+}
+
+test "rests come and change with the notes around them" {
+  all = steps(course_to(8, syncopation: 100))
+  expect difficulties(all) == [2, 4, 6, 14, 17, 21, 24, 28, 30, 34, 38, 42, 50]
+  expect shown([all[5], all[9], all[10], all[12]]) == [
+    "5/16 <3/16 3/16 <5/16",
+    "1/8 1/16 (1/16) 1/16 <3/16 1/16 <1/8 <5/16",
+    "1/16 <1/16 (1/8) 1/16 <3/16 1/16 <1/8 <5/16",
+    "1/16 <1/16 (1/16) <1/8 <1/8 1/16 1/16 <1/8 <5/16",
+  ]
+}
+
+test "a late start catches up on its shifts, mildest first" {
+  all = steps(course_to(8, syncopation: 100, start: 6))
+  expect difficulties(all) == [14, 18, 22, 30, 33, 38, 42, 50]
+  expect shown(all[..4]) == [
+    "1/4 1/8 1/8 1/8 1/8 1/4",
+    "1/4 1/16 <3/16 1/8 1/8 1/4",
+    "1/4 1/16 <3/16 1/16 <3/16 1/4",
+    "3/16 <1/8 <3/16 1/16 <3/16 1/4",
+  ]
+
+  expect changes(all)
+    == ["none", "3 early", "5 early", "2 early", "2 added", "2 early", "5 added", "8 early"]
+}
+
+test "a course that starts with all of its notes only shifts them" {
+  all = steps(course_to(5, syncopation: 50, start: 5))
+  expect shown(all) == ["3/8 1/8 1/8 1/8 1/4", "3/8 1/8 1/16 <3/16 1/4", "3/8 1/8 1/16 <1/8 <5/16"]
+  expect difficulties(all) == [12, 16, 24]
+}
+
+test "a course with no shifts is the ladder's own rungs" {
+  rungs = ladder_of().rungs()
+  straight = steps(ladder_of().course(4) else panic("no such course"))
+  expect straight.map(step => step.rhythm) == rungs[..4]
+  expect difficulties(straight) == [2, 4, 6, 9]
+
+  no_room = steps(course_to(16, syncopation: 100, start: 14))
+  expect no_room.map(step => step.rhythm) == rungs[13..]
+  expect difficulties(no_room) == [45, 48, 52]
+  expect shown(steps(course_to(1))) == ["1"]
+}
+
+test "there's no course unless the start and the goal are rungs, in that order" {
+  ladder = ladder_of()
+  expect ladder.course(each(Int.min_value(), 0, 17, Int.max_value())) is none
+  expect ladder.course(5, start: each(Int.min_value(), 0, 6, Int.max_value())) is none
+}
+
+test "a rest comes, changes and goes in an uneven meter with triplets" {
+  style = Style { subdivisions: [2, 3], shortest: Fraction(1, 12), rests: 40 }
+  ladder = ladder_of(Meter.grouped([3, 2], 4), style, seed: 3)
+  all = steps(ladder.course(5, syncopation: 100) else panic("no such course"))
+  expect shown(all) == [
+    "3/4 (1/2)",
+    "1/2 (1/4) 1/4 (1/4)",
+    "1/6 (1/12) 1/4 (1/4) 1/4 (1/4)",
+    "1/12 (1/12) <1/3 (1/4) 1/4 (1/4)",
+    "1/12 (1/12) <1/3 (1/4) 1/4 (1/8) 1/8",
+    "1/12 1/12 <1/3 (1/4) 1/4 (1/8) 1/8",
+    "1/12 1/12 <1/3 (1/8) <1/8 (3/8) 1/8",
+  ]
+
+  expect difficulties(all) == [3, 6, 9, 14, 17, 20, 27]
+}
