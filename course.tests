@@ -1,0 +1,120 @@
+// Tries courses on random meters and styles. The examples are in tests/course.tests.
+
+import random
+import ./tests/helpers { trial_for, trials }
+
+data Request { ladder: Ladder, note_count: Int, syncopation: Percent, start: Int }
+
+// A ladder, with any goal and start that it has.
+fn each_request() -> Request {
+  seed = each(0..trials)
+  ladder = trial_for(seed).ladder
+  var rng = random.new(seed)
+  note_count = rng.between(1, min(ladder.size(), 40))
+  start = each(1, rng.between(1, note_count))
+  Request { ladder, note_count, syncopation: each(40, 100), start }
+}
+
+fn Request.course(self) -> Course {
+  @ladder.course(@note_count, @syncopation, @start) else panic("no such course")
+}
+
+fn Course.all_steps(self) -> List<Step> {
+  List.filled_by(@size(), index => @step(index + 1) else panic("no such step"))
+}
+
+fn Ladder.notes_of(self, note_count: Int, syncopation: Percent = 0) -> List<Note> {
+  (@rung(note_count, syncopation) else panic("no such rung")).notes
+}
+
+fn own_tick(note: Note) -> Int { note.start + note.early }
+
+test "each step is harder, undoes nothing and fills the bar, and the last is the goal" {
+  request = each_request()
+  steps = request.course().all_steps()
+  expect steps[0].rhythm == request.ladder.rung(request.start)
+  expect steps[steps.size - 1].rhythm
+    == request.ladder.rung(request.note_count, request.syncopation)
+  for index in 1..steps.size {
+    before = steps[index - 1].rhythm
+    rhythm = steps[index].rhythm
+    expect rhythm.difficulty > before.difficulty
+    expect before.notes.all(note => rhythm.notes.any(kept => {
+      own_tick(kept) == own_tick(note) and (note.early == 0 or kept.start == note.start)
+    }))
+
+    var now = 0, last_own_tick = -1
+    for note in rhythm.notes {
+      expect note.start == now and last_own_tick < note.start and note.early >= 0
+      expect note.length >= rhythm.ticks.shortest
+      expect note.rest == 0 or note.rest >= rhythm.ticks.shortest
+      now += note.length + note.rest
+      last_own_tick = own_tick(note)
+    }
+
+    expect now == rhythm.ticks.per_bar
+  }
+}
+
+// What follows is a slow model of a course. It only asks the ladder for its rungs, its positions
+// and which of them are detached.
+
+data Onset { own_tick: Int, early: Int }
+
+fn Ladder.position_at(self, tick: Int) -> Position {
+  @tree.positions.first_where(position => position.tick == tick) else panic("not a position")
+}
+
+fn Ladder.levels_weakened(self, onset: Onset) -> Int {
+  @position_at(onset.own_tick - onset.early).depth - @position_at(onset.own_tick).depth
+}
+
+fn Ladder.slow_rhythm(self, onsets: [Onset]) -> Rhythm {
+  var notes = List<Note>(), difficulty = 0
+  for index, onset in onsets {
+    start = onset.own_tick - onset.early
+    end = onsets.get(index + 1).map(next => next.own_tick - next.early) else @tree.ticks.per_bar
+    home = @tree.positions.count(position => position.tick < onset.own_tick)
+    covered = @tree.positions.filter(position => @is_detached[home] and start < position.tick < end)
+    stop = covered.min_by(position => (position.depth, -position.tick))?.tick else end
+    notes.push(Note { start, length: stop - start, rest: end - stop, early: onset.early })
+    difficulty += 2 + Int(stop < end) + @position_at(start).effort + 3 * @levels_weakened(onset)
+  }
+
+  Rhythm { notes, ticks: @tree.ticks, difficulty }
+}
+
+fn Request.slow_steps(self) -> List<Step> {
+  goal = @ladder.notes_of(@note_count, @syncopation)
+  shifts = goal
+    .filter(note => note.early > 0)
+    .map(note => Onset { own_tick: own_tick(note), early: note.early })
+
+  var onsets = @ladder.notes_of(@start).map(note => Onset { own_tick: note.start, early: 0 })
+  var steps: List<Step> = [Step { number: 1, rhythm: @ladder.slow_rhythm(onsets), change: none }]
+  while onsets.size < goal.size or not shifts.all(shift => onsets.has(shift)) {
+    is_behind = onsets.count(onset => onset.early > 0) < shifts.size * onsets.size / goal.size
+    waiting = shifts.filter(shift => onsets.has(Onset { ..shift, early: 0 }))
+    mildest = waiting.min_by(shift => (@ladder.levels_weakened(shift), shift.own_tick))
+    change = if is_behind and mildest is some(shift) {
+      note = onsets.count(onset => onset.own_tick < shift.own_tick)
+      onsets[note] = shift
+      Change { kind: :early, note }
+    } else {
+      denser = @ladder.notes_of(onsets.size + 1)
+      note = denser.find_where(other => not onsets.any(onset => onset.own_tick == other.start))
+        else panic("a denser rung has a new note")
+      onsets.insert(note, Onset { own_tick: denser[note].start, early: 0 })
+      Change { kind: :added, note }
+    }
+
+    steps.push(Step { number: steps.size + 1, rhythm: @ladder.slow_rhythm(onsets), change })
+  }
+
+  steps
+}
+
+test "a course has the steps that its rules give, one at a time" {
+  request = each_request()
+  expect request.course().all_steps() == request.slow_steps()
+}
