@@ -17,6 +17,8 @@ pub type Course {
   // The changes from an empty bar to the goal. The first `start` of them make the first step.
   changes: List<Change>,
   start: Positive,
+  // Each step's difficulty, so that a search needn't build any rhythms.
+  difficulties: List<Int>,
 }
 
 // The positions where the goal's notes belong, and those where they're struck.
@@ -29,11 +31,12 @@ pub fn Ladder.course(self, note_count: Int, syncopation: Percent = 0, start: Int
 
   homes = @onsets(note_count)
   goal = Goal { ladder: self, starts: anticipate(@tree, @pushes, homes, syncopation), homes }
-  Course { changes: schedule.plan(goal.arrivals(), goal.weakening(), start), goal, start }
+  changes = schedule.plan(goal.arrivals(), goal.weakening(), start)
+  Course { difficulties: goal.difficulties(changes)[start - 1..], goal, changes, start }
 }
 
 // The number of steps.
-pub fn Course.size(self) -> Positive { @changes.size - @start + 1 }
+pub fn Course.size(self) -> Positive { @difficulties.size }
 
 // Returns the step that has this number, or none if that isn't from 1 to `size()`.
 pub fn Course.step(self, number: Int) -> Step? {
@@ -47,6 +50,11 @@ pub fn Course.step(self, number: Int) -> Step? {
   latest = made[made.size - 1]
   change = Change { ..latest, note: places[..latest.note].count(place => place is not none) }
   Step { number, rhythm: @goal.rhythm(places), change: if number > 1 { change } else { none } }
+}
+
+// Returns the hardest step that's at or below this difficulty, or none if every step is harder.
+pub fn Course.hardest_up_to(self, difficulty: Int) -> Step? {
+  @step(@difficulties.partition_point(other => other <= difficulty))
 }
 
 // The index of each of the goal's notes, in the order that the ladder adds them.
@@ -81,4 +89,29 @@ fn Goal.rhythm(self, places: [Size?]) -> Rhythm {
   }
 
   @ladder.rhythm(homes, starts)
+}
+
+// Returns the difficulty after each change. It only scores the notes that the change can affect,
+// which are its own and the one before, whose rest it may take away.
+fn Goal.difficulties(self, changes: [Change]) -> List<Int> {
+  var places = List<Size?>.filled(@homes.size, none), difficulty = 0, difficulties = List<Int>()
+  for change in changes {
+    before = @points_of(places, change.note - 1) + @points_of(places, change.note)
+    places[change.note] = @place(change)
+    after = @points_of(places, change.note - 1) + @points_of(places, change.note)
+    difficulty = difficulty.checked_add(after - before) else too_large_to_score(@ladder.size())
+    difficulties.push(difficulty)
+  }
+
+  difficulties
+}
+
+// The points that one of the goal's notes earns, or 0 if it has no place. Only the goal's very next
+// note can be close enough to leave it no room for a rest.
+fn Goal.points_of(self, places: [Size?], note: Int) -> Int {
+  if note < 0 { return 0 }
+  start = places[note] else return 0
+  next = if note + 1 < places.size { places[note + 1] } else { none }
+  has_rest = @ladder.is_detached[@homes[note]] and start + 1 < (next else @ladder.size())
+  points(@ladder.tree.positions[@homes[note]], @ladder.tree.positions[start], has_rest)
 }

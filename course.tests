@@ -118,3 +118,11 @@ test "a course has the steps that its rules give, one at a time" {
   request = each_request()
   expect request.course().all_steps() == request.slow_steps()
 }
+
+test "a step is found from its own difficulty, and the one before from a point less" {
+  course = each_request().course()
+  for step in course.all_steps() {
+    expect course.hardest_up_to(step.rhythm.difficulty) == step
+    expect course.hardest_up_to(step.rhythm.difficulty - 1) == course.step(step.number - 1)
+  }
+}

@@ -116,3 +116,10 @@ test "a rest comes, changes and goes in an uneven meter with triplets" {
 
   expect difficulties(all) == [3, 6, 9, 14, 17, 20, 27]
 }
+
+test "a difficulty gives the hardest step that isn't above it" {
+  course = course_to(5, syncopation: 50)
+  expect course.hardest_up_to(each(Int.min_value(), 0, 1)) is none
+  (difficulty, number) = each((2, 1), (13, 3), (14, 4), (1000, 7), (Int.max_value(), 7))
+  expect course.hardest_up_to(difficulty) == course.step(number)
+}
