@@ -52,6 +52,12 @@ pub fn Course.step(self, number: Int) -> Step? {
   Step { number, rhythm: @goal.rhythm(places), change: if number > 1 { change } else { none } }
 }
 
+// Returns this many steps, as evenly spaced in difficulty as they can be, or every step if there
+// aren't so many. The last is always the goal.
+pub fn Course.lessons(self, count: Positive) -> List<Step> {
+  lessons.choose(@difficulties, min(count, @size())).map(index => @step(index + 1) else never)
+}
+
 // Returns the hardest step that's at or below this difficulty, or none if every step is harder.
 pub fn Course.hardest_up_to(self, difficulty: Int) -> Step? {
   @step(@difficulties.partition_point(other => other <= difficulty))

@@ -126,3 +126,15 @@ test "a step is found from its own difficulty, and the one before from a point l
     expect course.hardest_up_to(step.rhythm.difficulty - 1) == course.step(step.number - 1)
   }
 }
+
+test "lessons are steps in order, and end on the goal" {
+  request = each_request()
+  course = request.course()
+  for count in [1, 2, 3, 8, course.size()] {
+    chosen = course.lessons(count)
+    expect chosen.size == min(count, course.size())
+    expect chosen.all(step => course.step(step.number) == step)
+    for index in 1..chosen.size { expect chosen[index - 1].number < chosen[index].number }
+    expect chosen.last()?.rhythm == request.ladder.rung(request.note_count, request.syncopation)
+  }
+}

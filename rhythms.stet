@@ -10,6 +10,7 @@ part course, proofs/rhythms, proofs/scores, proofs/strength
 import random { Rng }
 import ./chance
 import ./difficulty { points, rest_points }
+import ./lessons
 import ./meter
 import ./notes
 import ./order

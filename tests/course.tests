@@ -123,3 +123,33 @@ test "a difficulty gives the hardest step that isn't above it" {
   (difficulty, number) = each((2, 1), (13, 3), (14, 4), (1000, 7), (Int.max_value(), 7))
   expect course.hardest_up_to(difficulty) == course.step(number)
 }
+
+test "lessons are the steps nearest to even aims" {
+  course = course_to(5, syncopation: 50)
+  expect difficulties(course.lessons(1)) == [24]
+  expect difficulties(course.lessons(2)) == [2, 24]
+  expect difficulties(course.lessons(3)) == [2, 14, 24]
+  expect difficulties(course.lessons(4)) == [2, 6, 17, 24]
+  expect difficulties(course.lessons(5)) == [2, 6, 14, 17, 24]
+  expect difficulties(course.lessons(6)) == [2, 6, 14, 17, 20, 24]
+
+  longer = course_to(8, syncopation: 100)
+  expect difficulties(longer.lessons(3)) == [2, 24, 50]
+  expect difficulties(longer.lessons(5)) == [2, 14, 24, 38, 50]
+}
+
+test "enough lessons are every step" {
+  course = course_to(5, syncopation: 50)
+  expect course.lessons(each(7, 100, Int.max_value())) == steps(course)
+  expect course_to(1).lessons(3) == steps(course_to(1))
+}
+
+test "a long course has its lessons" {
+  ladder = ladder_of(style: Style { shortest: Fraction(1, 65536) }, seed: 3)
+  course = ladder.course(32_768, syncopation: 50) else panic("no such course")
+  expect course.size() == 45_843
+  lessons = course.lessons(8)
+  expect lessons.size == 8
+  expect lessons[0].rhythm.difficulty == 2 and lessons[7].rhythm.difficulty == 571_015
+  expect lessons[7].rhythm.notes.count(note => note.early > 0) == 13_075
+}
