@@ -1,5 +1,5 @@
 # rhythms
-A Stet package for rhythms that get busier or trickier by degrees. Give it a meter, the subdivisions that you allow and a random generator. It grows a tree of durations, strong positions first, and returns a *ladder* of related one-bar rhythms. Each rung has one more note than the last, and any rung can be syncopated by as much as you choose.
+A Stet package for rhythms that get busier or trickier by degrees. Give it a meter, the subdivisions that you allow and a random generator. It grows a tree of durations, strong positions first, and returns a *ladder* of related one-bar rhythms. Each rung has one more note than the last, and any rung can be syncopated by as much as you choose. A *course* leads up to any of those rhythms, one change at a time.
 
 Add it with `stet add DIR local/rhythms`, where DIR is this folder. The first time, that spends some 20 seconds proving the package's indexes and sums.
 
@@ -75,7 +75,58 @@ So `[4, 3]` has the depths `[0, 3, 2, 3, 1, 3, 3]`, and `[4, 4]` and `[2, 2, 2, 
 | `rhythm.ticks` | The ticks `per_bar`, `per_beat` and `per_whole` note. `fraction(n)` gives an exact part of a whole note, and `rescale(tick, units_per_bar)` gives the nearest millisecond, sample or MIDI tick. |
 | `rhythm.difficulty` | 2 for each note, 1 for each rest, n − 1 for each split into n between a note and its beat (the note's *effort*), and 3 for each level that a shift weakens a note. |
 
-`syncopation` is the percentage of notes that come early, out of those that have room to, and is 0 unless you give it. The first note never moves, and the densest rung has no room, so the trickiest rhythms are partway up the ladder. Syncopated rungs seldom come in order of difficulty, so sort them if you need that.
+`syncopation` is the percentage of notes that come early, out of those that have room to, and is 0 unless you give it. The first note never moves, and the densest rung has no room, so the trickiest rhythms are partway up the ladder. Syncopated rungs seldom come in order of difficulty, so use a course if you need that.
+
+## Courses
+A course leads up to a *goal*, which is a rung with any syncopation. Each step is harder than the one before, and makes one change to it. It adds the ladder's next note on that note's own place, or it brings one note early, to where the goal has it. Rests and difficulty follow the same rules as in a rung.
+
+```stet
+import random
+import local/rhythms { Meter }
+
+fn main() {
+  var rng = random.new(7)
+  ladder = rhythms.grow(Meter(4, 4), edit rng)
+  course = ladder.course(5, syncopation: 50) else return
+
+  for number in 1..=course.size() {
+    step = course.step(number) else return
+    var line = "Step {step.number}, difficulty {step.rhythm.difficulty}: {step.rhythm}"
+    if step.change is some(change) { line.add(", note {change.note + 1} {change.kind.name}") }
+    Console.print(line)
+  }
+
+  Console.print("Three lessons are steps {course.lessons(3).map(step => step.number)}")
+  if course.hardest_up_to(13) is some(step) { Console.print("At 13, play {step.rhythm}") }
+}
+```
+```text
+Step 1, difficulty 2: 1
+Step 2, difficulty 4: 1/2 1/2, note 2 added
+Step 3, difficulty 6: 1/2 1/4 1/4, note 3 added
+Step 4, difficulty 14: 1/2 3/16 <5/16, note 3 early
+Step 5, difficulty 17: 3/8 1/8 3/16 <5/16, note 2 added
+Step 6, difficulty 20: 3/8 1/8 1/8 1/16 <5/16, note 4 added
+Step 7, difficulty 24: 3/8 1/8 1/16 <1/8 <5/16, note 4 early
+Three lessons are steps [1, 4, 7]
+At 13, play 1/2 1/4 1/4
+```
+
+| Call | Returns |
+|-|-|
+| `ladder.course(notes, syncopation, start)` | The course from `rung(start)` to `rung(notes, syncopation)`, or none unless 1 ≤ `start` ≤ `notes` ≤ `ladder.size()`. `syncopation` is 0 and `start` is 1 unless you give them. It draws no random numbers. |
+| `course.size()` | The number of steps. |
+| `course.step(number)` | The step with that number, counting from 1, or none if there's no such step. |
+| `course.lessons(count)` | That many steps in order, or every step if there aren't so many. The last is the goal. |
+| `course.hardest_up_to(difficulty)` | The hardest step at or below that difficulty, or none if every step is harder. |
+| `step.number`, `step.rhythm` | Its number and its rhythm. |
+| `step.change` | None for the first step. Otherwise its `kind` is `:added` or `:early`, and its `note` is an index into `step.rhythm.notes`, so it counts from 0. |
+
+Shifts are spread along the way. If the goal has n notes and S of them are early, S × k / n shifts are due after a step with k notes, rounded down. A note is *waiting* if it's in the step, and is early in the goal but not yet in the step. If fewer shifts have been made than are due, and a note is waiting, the next step is a shift. Otherwise it adds a note. The waiting note that its shift weakens by the fewest levels goes first, or the leftmost on a tie.
+
+One lesson is the goal. For more, there are that many aims, evenly spaced from the first step's difficulty to the last's. Each aim in turn gets the nearest step, or the easier on a tie, out of those that come after the lesson before and leave enough steps for the rest.
+
+A course keeps its own copy of the ladder, and only builds the steps that you ask for, each in about the time of the goal's rung. Growing a ladder of 65,536 rungs and getting eight lessons from a course of 45,843 steps takes about 20 ms. Getting every step costs the square of the goal's notes, as `rungs()` does.
 
 ## What's proved
 These hold whatever the meter, style and random numbers. The claims are in proved.stet and beside the code, and their lemmas are in proofs/.
@@ -126,4 +177,4 @@ The first three are tried on hundreds of ladders, and most of the others on exam
 - Fractions are in lowest terms, and rhythms print as shown.
 
 ## What's checked at run time
-An argument that's out of range panics, such as a percentage over 100, a subdivision below 2, a negative fraction, or a tick outside the bar for `rescale`.
+An argument that's out of range panics, such as a percentage over 100, a subdivision below 2, fewer than one lesson, a negative fraction, or a tick outside the bar for `rescale`.
