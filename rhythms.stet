@@ -141,12 +141,22 @@ pub fn Ladder.rung(self, note_count: Int, syncopation: Percent = 0) -> Rhythm? {
 
 // The rhythm whose notes belong at the positions `homes`, and are struck at `starts`.
 fn Ladder.rhythm(self, homes: [Size], starts: [Size]) -> Rhythm {
+  proved require @can_strike(homes, starts)
+  claim never panics except [too_large_to_score]
+  claim @strikes(result, homes, starts)
+  claim result.fills_bar() and result.has_nothing_too_short() and result.keeps_notes_apart()
+  claim every index, note in result.notes { @belongs_at(note, homes[index]) and @is_on_grid(note) }
+  claim result.notes.count(note => note.early > 0)
+    == range_list(0, homes.size).count(note => starts[note] != homes[note])
+
   notes = List.filled_by(homes.size, index => {
     @note(homes[index], starts[index], starts.get(index + 1) else @size())
   })
 
   prove every index, note in notes { (note.early > 0) == (starts[index] != homes[index]) }
   proof early_notes_are_the_moved_ones(notes, homes, starts, notes.size)
+  proof rises_at_each_step(homes)
+  prove homes.size <= @size()
   var difficulty = 0
   for index, note in notes {
     invariant difficulty == @score(homes, starts, index)
@@ -232,6 +242,26 @@ fn Ladder.onsets(self, note_count: Positive) -> List<Size> {
 
 spec fn Ladder.belongs_at(self, note: Note, home: Size) -> Bool {
   home < @tree.positions.size and note.start + note.early == @tree.positions[home].tick
+}
+
+// Whether the first note is on the downbeat, and each is struck at its home or on the run-up to it,
+// after the home of the one before.
+spec fn Ladder.can_strike(self, homes: [Size], starts: [Size]) -> Bool {
+  starts.size == homes.size >= 1 and homes[0] == 0 and every index, start in starts {
+    tree.is_run_up(@tree.positions, start, homes[index])
+      and (index == 0 or homes[index - 1] < start)
+  }
+}
+
+// Whether the rhythm has just these notes, with their rests and their score.
+spec fn Ladder.strikes(self, rhythm: Rhythm, homes: [Size], starts: [Size]) -> Bool {
+  @can_strike(homes, starts)
+    and rhythm.ticks == @tree.ticks
+    and rhythm.difficulty == @score(homes, starts, homes.size)
+    and rhythm.notes.size == homes.size
+    and every index, note in rhythm.notes {
+      note == @note(homes[index], starts[index], starts.get(index + 1) else @size())
+    }
 }
 
 // The positions where this rung's notes are struck.
