@@ -20,19 +20,40 @@ pub type Course {
   // Each step's difficulty, so that a search needn't build any rhythms.
   difficulties: List<Int>,
 }
+  claim 1 <= @start <= @goal.homes.size and @goal.is_reached_by(@changes, @start)
+  claim @goal.has_notes_of(@changes)
+  claim @difficulties.size == @changes.size - @start + 1 >= 1
+  claim every index, difficulty in @difficulties {
+    difficulty == @goal.total(@goal.places(@changes[..@start + index]))
+  }
+  claim lessons.is_rising(@difficulties)
 
 // The positions where the goal's notes belong, and those where they're struck.
 type Goal { ladder: Ladder, homes: List<Size>, starts: List<Size> }
+  claim @ladder.can_strike(@homes, @starts)
+  claim @homes.size <= @ladder.order.size and @homes == @ladder.onsets(@homes.size)
 
 // Returns the course from `rung(start)` to `rung(note_count, syncopation)`, or none unless
 // 1 <= start <= note_count <= `size()`.
 pub fn Ladder.course(self, note_count: Int, syncopation: Percent = 0, start: Int = 1) -> Course? {
+  claim never panics except [too_large_to_score]
+  claim (result is not none) == (1 <= start <= note_count <= @size())
+  claim if result is some(course) {
+    identical(course.goal.ladder, self)
+      and course.goal.homes == @onsets(note_count)
+      and course.goal.starts == @starts(note_count, syncopation)
+      and course.start == start
+  }
+
   if not (1 <= start <= note_count <= @size()) { return none }
 
   homes = @onsets(note_count)
   goal = Goal { ladder: self, starts: anticipate(@tree, @pushes, homes, syncopation), homes }
   changes = schedule.plan(goal.arrivals(), goal.weakening(), start)
-  Course { difficulties: goal.difficulties(changes)[start - 1..], goal, changes, start }
+  proof schedule.plan_so_far(changes, goal.arrivals(), goal.weakening(), start, changes.size)
+  difficulties = goal.difficulties(changes)
+  prove lessons.is_rising(difficulties) by { totals_rise(goal, changes, start, changes.size) }
+  Course { goal, changes, start, difficulties: difficulties[start - 1..] }
 }
 
 // The number of steps.
@@ -40,36 +61,84 @@ pub fn Course.size(self) -> Positive { @difficulties.size }
 
 // Returns the step that has this number, or none if that isn't from 1 to `size()`.
 pub fn Course.step(self, number: Int) -> Step? {
+  claim never panics except [too_large_to_score]
+  claim (result is not none) == (1 <= number <= @size())
+  claim if result is some(step) {
+    step.number == number
+      and step.rhythm.difficulty == @difficulties[number - 1]
+      and step.rhythm.fills_bar()
+      and step.rhythm.has_nothing_too_short()
+      and step.rhythm.keeps_notes_apart()
+  }
+
+  claim if result is some(step) { @is_step(step) }
+
   if not (1 <= number <= @size()) { return none }
 
   made = @changes[..@start + number - 1]
   var places = List<Size?>.filled(@goal.homes.size, none)
-  for change in made { places[change.note] = @goal.place(change) }
+  for done, change in made {
+    invariant places == @goal.places(made[..done])
+
+    places[change.note] = @goal.place(change)
+  }
 
   // A change refers to a note of the goal, and this step may lack some of those to its left.
   latest = made[made.size - 1]
   change = Change { ..latest, note: places[..latest.note].count(place => place is not none) }
+  proof downbeat_has_its_place(self, made.size)
   Step { number, rhythm: @goal.rhythm(places), change: if number > 1 { change } else { none } }
 }
 
 // Returns this many steps, as evenly spaced in difficulty as they can be, or every step if there
 // aren't so many. The last is always the goal.
 pub fn Course.lessons(self, count: Positive) -> List<Step> {
+  claim never panics except [too_large_to_score]
+  claim result.size == min(count, @size()) and result[result.size - 1].number == @size()
+  claim result.size == 1 or result[0].number == 1
+  claim every lesson in result { @step(lesson.number) == some(lesson) }
+  claim every index in 1..result.size { result[index - 1].number < result[index].number }
+  claim every index, lesson in result {
+    lesson.number == lessons.choose(@difficulties, result.size)[index] + 1
+  }
+
   lessons.choose(@difficulties, min(count, @size())).map(index => @step(index + 1) else never)
 }
 
 // Returns the hardest step that's at or below this difficulty, or none if every step is harder.
 pub fn Course.hardest_up_to(self, difficulty: Int) -> Step? {
+  claim never panics except [too_large_to_score]
+  claim if result is some(step) {
+    @step(step.number) == some(step) and step.rhythm.difficulty <= difficulty
+  }
+
+  claim every number in (result?.number else 0) + 1..=@size() {
+    if @step(number) is some(later) { later.rhythm.difficulty > difficulty }
+  }
+
   @step(@difficulties.partition_point(other => other <= difficulty))
 }
 
 // The index of each of the goal's notes, in the order that the ladder adds them.
 fn Goal.arrivals(self) -> List<Size> {
+  claim never panics
+  claim order.is_order_of(result, @homes.size)
+  claim every turn, note in result { @homes[note] == @ladder.order[turn] }
+
+  proof rises_at_each_step(@homes)
   @ladder.order[..@homes.size].map(home => @homes.partition_point(other => other < home))
 }
 
 // The number of levels by which each note is weaker than its home.
 fn Goal.weakening(self) -> List<Size> {
+  claim never panics
+  claim result.size == @homes.size
+  claim every note, levels in result {
+    levels
+        == @ladder.tree.positions[@starts[note]].depth - @ladder.tree.positions[@homes[note]].depth
+      and (levels > 0) == (@starts[note] != @homes[note])
+  }
+
   positions = @ladder.tree.positions
   List.filled_by(
     @homes.size,
@@ -79,6 +148,8 @@ fn Goal.weakening(self) -> List<Size> {
 
 // The position where a change puts its note.
 fn Goal.place(self, change: Change) -> Size {
+  require change.note < @homes.size
+
   match change.kind {
     :added => @homes[change.note]
     :early => @starts[change.note]
@@ -87,24 +158,52 @@ fn Goal.place(self, change: Change) -> Size {
 
 // The rhythm that strikes each of the goal's notes at its place, and leaves out those with none.
 fn Goal.rhythm(self, places: [Size?]) -> Rhythm {
+  proved require @allows(places) and places[0] is not none
+  claim never panics except [too_large_to_score]
+  claim @ladder.strikes(result, @homes_in(places), @starts_in(places))
+  claim result.fills_bar() and result.has_nothing_too_short() and result.keeps_notes_apart()
+  claim result.difficulty == @total(places)
+
   var homes = List<Size>(), starts = List<Size>()
   for note, place in places {
+    invariant homes.size == starts.size == placed(places, note).size
+    invariant every index, other in placed(places, note) {
+      homes[index] == @homes[other] and places[other] == some(starts[index])
+    }
+
     start = place else continue
     homes.push(@homes[note])
     starts.push(start)
   }
 
+  prove homes == @homes_in(places) and starts == @starts_in(places)
+  proof placed_notes_can_be_struck(self, places)
+  proof score_is_the_total(self, places)
   @ladder.rhythm(homes, starts)
 }
 
 // Returns the difficulty after each change. It only scores the notes that the change can affect,
 // which are its own and the one before, whose rest it may take away.
 fn Goal.difficulties(self, changes: [Change]) -> List<Int> {
+  proved require @has_notes_of(changes)
+  claim never panics except [too_large_to_score]
+  claim result.size == changes.size
+  claim every index, difficulty in result { difficulty == @total(@places(changes[..index + 1])) }
+
   var places = List<Size?>.filled(@homes.size, none), difficulty = 0, difficulties = List<Int>()
-  for change in changes {
+  proof empty_bar_has_no_points(self)
+  for done, change in changes {
+    invariant places == @places(changes[..done]) and difficulty == @total(places)
+    invariant difficulties.size == done
+    invariant every index, earlier in difficulties {
+      earlier == @total(@places(changes[..index + 1]))
+    }
+
+    proof change_is_local(self, places, change.note, @place(change))
     before = @points_of(places, change.note - 1) + @points_of(places, change.note)
     places[change.note] = @place(change)
     after = @points_of(places, change.note - 1) + @points_of(places, change.note)
+    proof total_is_bounded(self, places)
     difficulty = difficulty.checked_add(after - before) else too_large_to_score(@ladder.size())
     difficulties.push(difficulty)
   }
@@ -115,6 +214,10 @@ fn Goal.difficulties(self, changes: [Change]) -> List<Int> {
 // The points that one of the goal's notes earns, or 0 if it has no place. Only the goal's very next
 // note can be close enough to leave it no room for a rest.
 fn Goal.points_of(self, places: [Size?], note: Int) -> Int {
+  proved require @allows(places) and note < places.size
+  claim result == @earned(places, note)
+  claim 0 <= result <= 4 * @ladder.size() + 1000
+
   if note < 0 { return 0 }
   start = places[note] else return 0
   next = if note + 1 < places.size { places[note + 1] } else { none }

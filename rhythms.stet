@@ -5,7 +5,7 @@ pub module
 must only panic explicitly
 must terminate
 
-part course, proofs/rhythms, proofs/scores, proofs/strength
+part course, course_terms, proofs/course, proofs/rhythms, proofs/scores, proofs/strength
 
 import random { Rng }
 import ./chance

@@ -41,3 +41,71 @@ proof fn arrivals_are_counted_once(arrivals: [Size], weakening: [Size], count: I
     )
   }
 }
+
+// What the rule has done by any point of a plan.
+pub proof fn plan_so_far(
+  changes: [Change],
+  arrivals: [Size],
+  weakening: [Size],
+  start: Int,
+  count: Int,
+) {
+  spec done = changes[..count]
+  spec notes = made(done, :added)
+
+  require is_order_of(arrivals, weakening.size), follows_rule(changes, arrivals, weakening, start)
+  require 0 <= count <= changes.size
+  decreases count
+
+  claim min(count, start) <= notes <= arrivals.size and notes + made(done, :early) == count
+  claim every change in done { change.note < weakening.size }
+  claim every note in 0..weakening.size {
+    is_made(done, :added, note) == any turn in 0..notes { arrivals[turn] == note }
+  }
+
+  claim every note in 0..weakening.size {
+    if is_made(done, :early, note) { is_made(done, :added, note) and weakening[note] > 0 }
+  }
+
+  if count > 0 {
+    plan_so_far(changes, arrivals, weakening, start, count - 1)
+    each_change_is_next(changes, arrivals, weakening, start, count - 1)
+  }
+}
+
+pub proof fn each_change_is_next(
+  changes: [Change],
+  arrivals: [Size],
+  weakening: [Size],
+  start: Int,
+  index: Int,
+) {
+  require follows_rule(changes, arrivals, weakening, start), 0 <= index < changes.size
+  decreases changes.size
+  claim is_next(changes[index], changes[..index], arrivals, weakening, start)
+
+  if index + 1 < changes.size {
+    each_change_is_next(changes[..changes.size - 1], arrivals, weakening, start, index)
+  }
+}
+
+pub proof fn change_is_new(
+  changes: [Change],
+  arrivals: [Size],
+  weakening: [Size],
+  start: Int,
+  index: Int,
+) {
+  spec done = changes[..index]
+  spec note = changes[index].note
+
+  require is_order_of(arrivals, weakening.size), follows_rule(changes, arrivals, weakening, start)
+  require 0 <= index < changes.size
+
+  claim note < weakening.size and not is_made(done, :early, note)
+  claim is_made(done, :added, note) == (changes[index].kind is :early)
+  claim changes[index].kind is :added or weakening[note] > 0
+
+  plan_so_far(changes, arrivals, weakening, start, index)
+  each_change_is_next(changes, arrivals, weakening, start, index)
+}
