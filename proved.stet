@@ -4,7 +4,9 @@
 part proofs/rules
 
 import random { Rng }
-import ./rhythms { Ladder, Meter, Note, Percent, Positive, Rhythm, Style, Subdivision, Ticks }
+import ./rhythms {
+  Course, Ladder, Meter, Note, Percent, Positive, Rhythm, Style, Subdivision, Ticks,
+}
 import ./timing { counts_every_part }
 import ./tree { has_short_part, is_allowed, is_final, is_part_of_beat }
 
@@ -259,4 +261,60 @@ pub proof fn rescaling_keeps_the_bar(ticks: Ticks, units: Positive, earlier: Int
   require 0 <= earlier <= later <= ticks.per_bar
   claim ticks.rescale(0, units) == 0 and ticks.rescale(ticks.per_bar, units) == units
   claim ticks.rescale(earlier, units) <= ticks.rescale(later, units)
+}
+
+// Rule 14. A note keeps its own place, and once it's early, it stays where it is.
+pub proof fn each_step_is_harder_and_undoes_nothing(course: Course, number: Positive) {
+  claim if course.step(number - 1) is some(before) and course.step(number) is some(after) {
+    before.rhythm.difficulty < after.rhythm.difficulty and every note in before.rhythm.notes {
+      any kept in after.rhythm.notes {
+        kept.start + kept.early == note.start + note.early
+          and (note.early == 0 or kept.start == note.start)
+      }
+    }
+  }
+
+  each_step_makes_one_change(course, number)
+  if course.step(number - 1) is some(before)
+      and course.step(number) is some(after)
+      and after.change is some(change) {
+    rhythms.one_change_keeps_every_note(before.rhythm, after.rhythm, change)
+  }
+}
+
+// A step's change is all that's new in its onsets.
+pub proof fn each_step_makes_one_change(course: Course, number: Positive) {
+  claim if course.step(number - 1) is some(before) and course.step(number) is some(after) {
+    after.change is some(change) and after.rhythm.differs_only_by(change, before.rhythm)
+  }
+
+  rhythms.step_makes_its_change(course, number)
+}
+
+// Rule 15, measured against the meter and the minimum that the user gave.
+pub fn any_step(
+  meter: Meter,
+  style: Style,
+  edit rng: Rng,
+  note_count: Int,
+  syncopation: Percent,
+  start: Int,
+  number: Int,
+) -> Rhythm? {
+  claim if succeeds and result is some(rhythm) {
+    total_time(rhythm.notes) * meter.unit == meter.depths.size * rhythm.ticks.per_whole
+  }
+
+  claim if succeeds and result is some(rhythm) {
+    rhythm.keeps_notes_apart() and every note in rhythm.notes {
+      is_long_enough(note.length, rhythm, style)
+        and (note.rest == 0 or is_long_enough(note.rest, rhythm, style))
+    }
+  }
+
+  course = try rhythms.grow(meter, edit rng, style).course(note_count, syncopation, start)
+  rhythm = (try course.step(number)).rhythm
+  proof time_adds_up(rhythm, rhythm.notes.size)
+  proof minimum_is_met(rhythm, style)
+  rhythm
 }

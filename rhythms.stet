@@ -5,7 +5,13 @@ pub module
 must only panic explicitly
 must terminate
 
-part course, course_terms, proofs/course, proofs/rhythms, proofs/scores, proofs/strength
+part course
+part course_terms
+part proofs/course
+part proofs/rhythms
+part proofs/scores
+part proofs/steps
+part proofs/strength
 
 import random { Rng }
 import ./chance
