@@ -318,3 +318,80 @@ pub fn any_step(
   proof minimum_is_met(rhythm, style)
   rhythm
 }
+
+// Rule 16. A course also begins on its first rung, and has a step for each note and each shift.
+pub proof fn course_leads_to_its_goal(
+  ladder: Ladder,
+  note_count: Int,
+  syncopation: Percent,
+  start: Int,
+) {
+  claim if ladder.course(note_count, syncopation, start) is some(course)
+      and course.step(1) is some(first)
+      and ladder.rung(start) is some(rung) {
+    first.rhythm == rung
+  }
+
+  claim if ladder.course(note_count, syncopation, start) is some(course)
+      and course.step(course.size()) is some(last)
+      and ladder.rung(note_count, syncopation) is some(goal) {
+    last.rhythm == goal
+  }
+
+  claim if ladder.course(note_count, syncopation, start) is some(course)
+      and ladder.rung(note_count, syncopation) is some(goal) {
+    course.size() == 1 + note_count - start + goal.notes.count(note => note.early > 0)
+  }
+
+  rhythms.course_has_its_ends(ladder, note_count, syncopation, start)
+}
+
+// Rule 16, for lessons.
+pub proof fn lessons_end_on_the_goal(
+  ladder: Ladder,
+  note_count: Int,
+  syncopation: Percent,
+  start: Int,
+  count: Positive,
+) {
+  claim if ladder.course(note_count, syncopation, start) is some(course)
+      and ladder.rung(note_count, syncopation) is some(goal)
+      and course.lessons(count) returns lessons {
+    lessons.last()?.rhythm == goal
+  }
+
+  course_leads_to_its_goal(ladder, note_count, syncopation, start)
+}
+
+// A step has the notes of the rung of its size. Each is on its own place, or where the goal has it.
+pub proof fn step_is_between_its_rung_and_the_goal(
+  ladder: Ladder,
+  note_count: Int,
+  syncopation: Percent,
+  start: Int,
+  number: Int,
+) {
+  claim if ladder.course(note_count, syncopation, start) is some(course)
+      and course.step(number) is some(step)
+      and ladder.rung(step.rhythm.notes.size) is some(straight)
+      and ladder.rung(note_count, syncopation) is some(goal) {
+    every index, note in step.rhythm.notes {
+      note.start + note.early == straight.notes[index].start
+        and (note.early == 0
+          or any same in goal.notes { same.start == note.start and same.early == note.early })
+    }
+  }
+
+  // Rule 5.
+  claim if ladder.course(note_count, syncopation, start) is some(course)
+      and course.step(number) is some(step) {
+    every note in step.rhythm.notes {
+      note.is_syncopated(ladder.positions()) == (note.early > 0)
+        and (syncopation > 0 or note.early == 0)
+    }
+  }
+
+  if ladder.course(note_count, syncopation, start) is some(course) {
+    rhythms.step_has_a_rungs_notes(course, number)
+  }
+}
