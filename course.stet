@@ -191,13 +191,9 @@ fn Goal.difficulties(self, changes: [Change]) -> List<Int> {
   claim every index, difficulty in result { difficulty == @total(@places(changes[..index + 1])) }
 
   var places = List<Size?>.filled(@homes.size, none), difficulty = 0, difficulties = List<Int>()
-  proof empty_bar_has_no_points(self)
   for done, change in changes {
     invariant places == @places(changes[..done]) and difficulty == @total(places)
     invariant difficulties.size == done
-    invariant every index, earlier in difficulties {
-      earlier == @total(@places(changes[..index + 1]))
-    }
 
     proof change_is_local(self, places, change.note, @place(change))
     before = @points_of(places, change.note - 1) + @points_of(places, change.note)

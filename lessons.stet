@@ -27,16 +27,6 @@ pub fn choose(difficulties: [Int], count: Positive) -> List<Size> {
   var chosen = List<Size>(), index = 0
   for lesson in 0..count {
     invariant chosen.size == lesson and index == (chosen.last() else -1) + 1
-    invariant index + count - lesson <= difficulties.size
-    invariant lesson == 0 or chosen[0] == 0
-    invariant lesson < count or index == difficulties.size
-    invariant every earlier, step in chosen {
-      is_allowed(step, chosen[..earlier], difficulties.size, count)
-    }
-
-    invariant every earlier, step in chosen {
-      is_nearest(step, chosen[..earlier], difficulties, count)
-    }
 
     spec from = index
     aim = first * (gaps - lesson) + last * lesson
@@ -46,6 +36,8 @@ pub fn choose(difficulties: [Int], count: Positive) -> List<Size> {
     while index < latest
         and (i128(difficulties[index]) + difficulties[index + 1]) * gaps < 2 * aim {
       invariant from <= index <= latest
+
+      // The aim is nearer to this step than to the one that was just passed.
       invariant index == from or (difficulties[index - 1] + difficulties[index]) * gaps < 2 * aim
 
       index += 1

@@ -181,9 +181,6 @@ pub proof fn every_rung_is_on_the_grid(ladder: Ladder, note_count: Int, syncopat
   }
 
   rhythms.densest_rung_has_every_leaf(ladder)
-  if ladder.rung(ladder.size()) is some(densest) {
-    prove every leaf in 0..densest.notes.size { densest.notes[leaf].rest == 0 }
-  }
 }
 
 // Rule 8, in plain numbers. No ordinary meter or style is refused, whatever its subdivisions.

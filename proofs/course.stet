@@ -63,8 +63,6 @@ proof fn unplaced_notes_earn_nothing(goal: Goal, places: [Size?], end: Int) {
   if end > 0 { unplaced_notes_earn_nothing(goal, places, end - 1) }
 }
 
-proof fn empty_bar_has_no_points(goal: Goal) { claim goal.total(goal.places([])) == 0 }
-
 proof fn total_is_bounded(goal: Goal, places: [Size?]) {
   require goal.allows(places)
   claim goal.total(places) >= 0
@@ -72,10 +70,6 @@ proof fn total_is_bounded(goal: Goal, places: [Size?]) {
 
   prove every note in 0..places.size {
     0 <= goal.earned(places, note) <= 4 * goal.ladder.size() + 1000
-  }
-
-  if goal.ladder.size() <= safe_size {
-    sum_bounds(range_list(0, places.size), note => goal.earned(places, note), 0, 5 * safe_size)
   }
 }
 
@@ -153,6 +147,8 @@ proof fn change_adds_points(goal: Goal, places: [Size?], note: Int, place: Size)
   claim goal.total(places) < goal.total(places.with_item_at(note, place))
 
   change_is_local(goal, places, note, place)
+
+  // A shift never lands on a position that's easier to find.
   prove goal.ladder.tree.positions[place].effort
     >= goal.ladder.tree.positions[goal.homes[note]].effort
 }

@@ -17,10 +17,6 @@ internal proof fn densest_rung_has_every_leaf(ladder: Ladder) {
         and note.rest == 0
     }
   }
-
-  if ladder.rung(ladder.size()) is not none {
-    prove every index, start in ladder.starts(ladder.size(), 0) { start == index }
-  }
 }
 
 proof fn early_notes_are_the_moved_ones(notes: [Note], homes: [Size], starts: [Size], count: Int) {

@@ -77,7 +77,6 @@ internal proof fn step_makes_its_change(course: Course, number: Positive) {
       and after.change is some(shown) {
     spec index = course.start + number - 2
     step_sounds_its_places(course, before)
-    step_sounds_its_places(course, after)
     change_undoes_nothing(course.goal, course.changes, course.start, index)
     rhythms_differ_by_one_place(
       course.goal,
@@ -97,13 +96,6 @@ internal proof fn one_change_keeps_every_note(before: Rhythm, after: Rhythm, cha
       kept.start + kept.early == note.start + note.early
         and (note.early == 0 or kept.start == note.start)
     }
-  }
-
-  prove every index, note in before.notes {
-    after.notes.get(if change.kind is :added and index >= change.note { index + 1 } else { index })
-        is some(kept)
-      and kept.start + kept.early == note.start + note.early
-      and (note.early == 0 or kept.start == note.start)
   }
 }
 
