@@ -131,7 +131,7 @@ A course keeps its own copy of the ladder, and only builds the steps that you as
 ## What's proved
 These hold whatever the meter, style and random numbers. The claims are in proved.stet and beside the code, and their lemmas are in proofs/.
 
-**Every rhythm**
+**Every rhythm**, whether it's a rung or a step of a course
 - Its notes and rests follow one another with no gap or overlap, and add up to exactly one bar.
 - No note or rest is shorter than the minimum.
 - A beat, or a part of one, is only split into an allowed number of exactly equal parts. Notes start and stop only where those of the densest rung do.
@@ -144,12 +144,21 @@ These hold whatever the meter, style and random numbers. The claims are in prove
 - `rungs` starts at one note and climbs by even steps, rounded down, with no repeats. Unless `at_most` is 1, it ends at the densest rung.
 - Without ties or syncopation, no position has a note while a stronger one has none.
 
-**Syncopation**
+**Syncopation** of a rung
 - It only moves notes earlier, within the bar, and loses none. A shifted note never lands on or passes another, or the place where another was.
 - It shifts the share that you ask for, rounded up, of the notes that have a free and weaker position just ahead of them. At 0 it shifts none.
 - More of it keeps every shift that less of it made, and raises the difficulty unless the rhythm stays the same.
 - A note is syncopated, meaning that a stronger position goes by before the next note, exactly if it was shifted.
 - At 0, no note is held across a beat that the meter makes stronger than the note's own, even a beat that the minimum leaves without a note. One that starts between beats is held across none.
+
+**Courses**
+- There's a course exactly when 1 ≤ `start` ≤ `notes` ≤ `ladder.size()`. It begins on the unsyncopated rung `start`, has one more step for each note to add and each early note of the goal, and ends exactly on the goal.
+- Each step is harder than the one before. It keeps every note, and a note that's early stays where it is.
+- Each step makes just the one change that it reports, apart from lengths and rests. Those, and its difficulty, are worked out as a rung's are.
+- A step has the notes of the rung of its size, each on its own place or where the goal has it. No shifted note lands on or passes another, and a note is syncopated exactly if it was shifted.
+- Notes and shifts come in the order that's given above.
+- Lessons are as many steps as you ask for, or all of them, in order and with no repeats. They end on the goal, and each is the step that the rule above gives its aim.
+- `hardest_up_to` gives the hardest step at or below the difficulty, and none only if there's no such step.
 
 **Strong and weak**
 - A *position* is a place where the densest rung has a note. One on a beat is as strong as the meter says, and one between beats is weaker than every beat.
@@ -161,7 +170,7 @@ That last claim is about one split. How positions from different splits compare 
 
 **Panics and endless loops**
 - Every call ends, and no index or sum in the package's own code goes out of range.
-- `grow` never panics. Nor do `rung` and `rungs`, on a ladder of up to a billion rungs. Beyond that they panic if a difficulty doesn't fit in 64 bits, which is the one call of `panic` that `stet add` reports.
+- `grow` never panics. Nor do `rung`, `rungs`, `course` and a course's own calls, on a ladder of up to a billion rungs. Beyond that they panic if a difficulty doesn't fit in 64 bits, which is the one call of `panic` that `stet add` reports.
 - Nothing is proved about time, memory or stack. A minimum or a number of beats that needs more memory than you have stops the program.
 
 ## What's only tested
@@ -173,6 +182,8 @@ The first three are tried on hundreds of ladders, and most of the others on exam
 - Subdivisions, ties and rests come at the rates that you ask for, over 4,000 seeds.
 - What a tie sounds like, where a rest begins and how far a note is shifted. Changing `rests` moves no onset.
 - The points that make up a difficulty.
+- A course's rests, difficulties and changes match those of a slow model, on hundreds of ladders.
+- Eight lessons from a course of 45,843 steps take under 10 seconds, and the two examples above print what's shown.
 - The same random numbers give the same ladder.
 - Fractions are in lowest terms, and rhythms print as shown.
 

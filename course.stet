@@ -212,7 +212,7 @@ fn Goal.difficulties(self, changes: [Change]) -> List<Int> {
 fn Goal.points_of(self, places: [Size?], note: Int) -> Int {
   proved require @allows(places) and note < places.size
   claim result == @earned(places, note)
-  claim 0 <= result <= 4 * @ladder.size() + 1000
+  claim 0 <= result <= 4 * (@ladder.size() + meter.deepest_beat)
 
   if note < 0 { return 0 }
   start = places[note] else return 0

@@ -50,6 +50,7 @@ spec fn Goal.starts_in(self, places: [Size?]) -> [Size] {
   placed(places, places.size).map(note => places[note] else 0)
 }
 
+// The points for one note, and for any rest after it. A note that has no place earns none.
 spec fn Goal.earned(self, places: [Size?], note: Int) -> Int {
   if not (0 <= note < places.size == @homes.size) { return 0 }
   start = places[note] else return 0
@@ -57,6 +58,7 @@ spec fn Goal.earned(self, places: [Size?], note: Int) -> Int {
   @ladder.points_for(@homes[note], start, start + 1 < @ladder.order.size and not is_followed)
 }
 
+// The difficulty of the notes that have a place.
 spec fn Goal.total(self, places: [Size?]) -> Int {
   opaque
   range_list(0, places.size).sum(note => @earned(places, note))

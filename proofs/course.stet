@@ -7,7 +7,7 @@ proof fn placed_notes_can_be_struck(goal: Goal, places: [Size?]) {
   rises_at_each_step(goal.homes)
 }
 
-// A note's place says where it has to be, and so how far the next one can be.
+// Scoring each of the goal's notes by its neighbor gives what scoring the whole rhythm does.
 proof fn score_is_the_total(goal: Goal, places: [Size?]) {
   spec notes = placed(places, places.size)
 
@@ -69,7 +69,7 @@ proof fn total_is_bounded(goal: Goal, places: [Size?]) {
   claim goal.ladder.size() > safe_size or goal.total(places) <= 5 * safe_size * places.size
 
   prove every note in 0..places.size {
-    0 <= goal.earned(places, note) <= 4 * goal.ladder.size() + 1000
+    0 <= goal.earned(places, note) <= 4 * (goal.ladder.size() + meter.deepest_beat)
   }
 }
 

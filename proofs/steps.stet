@@ -9,6 +9,7 @@ proof fn index_of_placed(places: [Size?], note: Int, end: Int) {
   if note + 1 < end { index_of_placed(places, note, end - 1) }
 }
 
+// A new note goes in among the others, and one that moves keeps its index.
 proof fn placing_one_more(places: [Size?], note: Int, place: Size, end: Int) {
   spec after = places.with_item_at(note, place)
 
@@ -25,6 +26,7 @@ proof fn placing_one_more(places: [Size?], note: Int, place: Size, end: Int) {
   if end > 0 { placing_one_more(places, note, place, end - 1) }
 }
 
+// Whether the rhythm has a note at each of these places, as early as that makes it, and no others.
 spec fn Goal.sounds(self, places: [Size?], rhythm: Rhythm) -> Bool {
   @allows(places)
     and rhythm.notes.size == placed(places, places.size).size
