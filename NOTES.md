@@ -1,15 +1,15 @@
 # Notes
 
 ## Open questions about the spec
-None.
+- May swing go below the minimum? The swing ticket shrinks the second half of a beat, which would turn a sixteenth there into 1/24, under the default minimum of 1/16. It doesn't mention rule 2, which is also in SPEC.md, so that rule wins and such a beat stays straight. A bar of sixteenths therefore only swings with a minimum of 1/24 or less, and a bar of eighths in 4/4 with 1/12 or less.
 
 ## Rules that must always hold
 1. The notes and rests of a rhythm fill exactly one bar, with no gap and no overlap.
-2. No note or rest is shorter than the minimum that I asked for.
+2. No note or rest is shorter than the minimum that I asked for, even with swing.
 3. Before syncopation, a denser rhythm keeps every onset of the sparser ones.
 4. A shifted note never lands on another or passes it, and no note is lost by shifting.
 5. I get no syncopation unless I ask for it, and asking for more never gives me less.
-6. I only get the subdivisions that I allowed, with exact timings.
+6. I only get the subdivisions that I allowed, apart from the thirds that swing makes, and always with exact timings.
 7. The same meter, style and random numbers give me the same ladder.
 8. A meter and a style are refused only if the minimum is zero or longer than the bar, or if exact timings wouldn't fit in 64 bits. Otherwise the ladder runs from one note up to a bar that can't be split further.
 9. Before syncopation, a denser rung scores higher. On one rung, more syncopation scores higher, unless it changes nothing.
@@ -20,6 +20,10 @@ None.
 14. Each step of a course is harder than the one before, and undoes nothing. It keeps every note, and a note that's early stays where it is.
 15. Every step of a course keeps rules 1, 2 and 4, as any rhythm does.
 16. A course ends exactly on its goal, and so do its lessons.
+17. Swing keeps every note and every rest, in the same order. An early note is still early, and the difficulty is the same.
+18. With swing, whatever is on a beat stays there, and nothing moves earlier or into another beat.
+19. A beat is either swung as a whole or left exactly as it was. It's only left if it has a tuplet, or if swinging it would break rule 2.
+20. A swung rhythm has three times as many ticks in a bar, a beat and a whole note. There's none only if those wouldn't fit in 64 bits.
 
 ## Other rules that a user would notice
 - "Strong positions first" orders the cuts. Ties aside, each new note goes on the strongest position that's still free, and equally strong ones are taken in random order.
@@ -37,3 +41,5 @@ None.
 - `ties` is the chance for a split whose part doesn't itself begin with a tie. One whose part does is never tied, so 100 doesn't tie everything.
 - `rescale` rounds a time that's halfway between two units to the even one.
 - A note that a caller has given a negative length prints with a minus sign.
+- Ticks remember the exact minimum, since it decides which beats can swing. So ticks or rhythms from styles with different minimums are never equal, even if they print the same.
+- Swinging a second time usually moves nothing, since a swung beat has thirds in it. But a beat whose times all landed where halving reaches, as 3/8 of a beat lands on 1/2, can swing again.
