@@ -56,8 +56,12 @@ pub type Ticks {
   pub readonly per_beat: Positive,
   pub readonly per_whole: Positive,
   pub readonly shortest: Positive,
+  // What `shortest` was rounded up from. Finer ticks can come closer to it.
+  internal readonly minimum: Fraction,
 }
   claim @shortest <= @per_bar
+  claim @per_bar % @per_beat == 0
+  claim @shortest == (@per_whole * @minimum.numerator).ceil_div(@minimum.denominator)
 
 Ticks is Equal
 
@@ -88,10 +92,18 @@ internal fn Ticks.new(meter: Meter, subdivisions: [Subdivision], shortest: Fract
       and fewest <= per_bar {
     proof finer_is_too_short(per_beat, meter.unit, shortest, fewest)
     proof counted_parts_split_evenly(per_beat, 1, subdivisions, most_parts, fewest)
-    return Ticks { per_bar, per_beat, per_whole, shortest: fewest }
+    return Ticks { per_bar, per_beat, per_whole, shortest: fewest, minimum: shortest }
   }
 
   fail TimingProblem.bar_too_short
+}
+
+// Returns ticks that are three times as fine, or none if they don't fit in an Int.
+internal fn Ticks.tripled(self) -> Ticks? {
+  per_bar = try @per_bar.checked_mul(3)
+  per_whole = try @per_whole.checked_mul(3)
+  shortest = per_whole.mul_div(@minimum.numerator, @minimum.denominator, :ceiling) else never
+  Ticks { per_bar, per_beat: 3 * @per_beat, per_whole, shortest, minimum: @minimum }
 }
 
 internal spec fn fits_in_bar(length: Fraction, meter: Meter) -> Bool {

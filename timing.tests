@@ -19,7 +19,8 @@ test "a beat has just enough ticks for every subdivision that fits" {
 
 test "a minimum that falls between two ticks is rounded up" {
   ticks = Ticks(Meter(6, 8), [2], Fraction(1, 12))
-  expect ticks == Ticks { per_bar: 6, per_beat: 1, per_whole: 8, shortest: 1 }
+  expect ticks
+    == Ticks { per_bar: 6, per_beat: 1, per_whole: 8, shortest: 1, minimum: Fraction(1, 12) }
   expect Ticks(Meter(6, 8), [2], Fraction(3, 16)).shortest == 2
   expect ticks.fraction(3) == Fraction(3, 8)
 }
@@ -36,6 +37,21 @@ test "ticks that don't fit in an Int are refused" {
   expect Ticks(Meter(4, 4), [2, 3], tiny) fails :too_many_ticks
   expect Ticks(Meter(4, 1), [2], tiny) fails :too_many_ticks
   expect Ticks(Meter(1, 4), [2, 3, 5, 7, 11, 13], Fraction(1, 32768)) fails :too_many_ticks
+}
+
+test "tripled ticks round the minimum afresh" {
+  (denominator, shortest) = each((8, 3), (11, 3), (12, 2), (15, 2))
+  minimum = Fraction(1, denominator)
+  expect Ticks(Meter(3, 4), [2], minimum).tripled()
+    == Ticks { per_bar: 18, per_beat: 6, per_whole: 24, shortest, minimum }
+}
+
+test "ticks are only tripled if both a bar and a whole note still fit" {
+  most = Int.max_value() / 3
+  expect Ticks(Meter(1, most), [], Fraction(1, most)).tripled()?.per_whole == 3 * most
+  expect Ticks(Meter(1, most + 1), [], Fraction(1, most + 1)).tripled() is none
+  expect Ticks(Meter(2, 1), [2], Fraction(1, 1 << 60)).tripled()?.per_bar == 3 << 61
+  expect Ticks(Meter(3, 1), [2], Fraction(1, 1 << 60)).tripled() is none
 }
 
 test "a time is rescaled to the nearest unit, and the barline exactly" {
