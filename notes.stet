@@ -1,6 +1,8 @@
 // A finished bar, as its player sees it.
 
-import ./meter { Meter }
+part swing
+
+import ./meter { Meter, Positive }
 import ./schedule { Change }
 import ./timing { Ticks, fraction_text }
 import ./tree { Position }

@@ -1,13 +1,7 @@
 // Examples of courses, through the calls that a user has.
 
-import random
-import rhythms { Course, Fraction, Ladder, Meter, Percent, Step, Style }
-
-// The README's ladder, unless it's given another meter, style or seed.
-fn ladder_of(meter: Meter = Meter(4, 4), style: Style = Style {}, seed: Int = 7) -> Ladder {
-  var rng = random.new(seed)
-  rhythms.grow(meter, edit rng, style)
-}
+import rhythms { Course, Fraction, Meter, Percent, Step, Style }
+import ./helpers { ladder_of }
 
 fn course_to(note_count: Int, syncopation: Percent = 0, start: Int = 1) -> Course {
   ladder_of().course(note_count, syncopation, start) else panic("no such course")

@@ -1,4 +1,4 @@
-// Random meters and styles, for the tests to share.
+// Ladders, and random meters and styles, for the tests to share.
 
 import random { Rng }
 import rhythms { Fraction, Ladder, Meter, Percent, Positive, Style, Subdivision }
@@ -6,6 +6,12 @@ import rhythms { Fraction, Ladder, Meter, Percent, Positive, Style, Subdivision 
 pub data Trial { meter: Meter, style: Style, ladder: Ladder }
 
 pub const trials = 300
+
+// The README's ladder, unless it's given another meter, style or seed.
+pub fn ladder_of(meter: Meter = Meter(4, 4), style: Style = Style {}, seed: Int = 7) -> Ladder {
+  var rng = random.new(seed)
+  rhythms.grow(meter, edit rng, style)
+}
 
 pub fn any_meter(edit rng: Rng) -> Meter {
   unit = [2, 3, 4, 8, 16][rng.below(5)]

@@ -1,0 +1,84 @@
+// Examples of swing, through the calls that a user has.
+
+import rhythms { Fraction, Ladder, Meter, Percent, Rhythm, Style, Subdivision }
+import ./helpers { ladder_of }
+
+fn rung(ladder: Ladder, note_count: Int, syncopation: Percent = 0) -> Rhythm {
+  ladder.rung(note_count, syncopation) else panic("no such rung")
+}
+
+fn swung(rhythm: Rhythm) -> Rhythm { rhythm.swung() else panic("no swung version") }
+
+test "swung eighths are long and short, in three times as many ticks" {
+  straight = rung(ladder_of(), 6)
+  rhythm = swung(straight)
+  expect "{straight}" == "1/4 1/8 1/8 1/8 1/8 1/4"
+  expect "{rhythm}" == "1/4 1/6 1/12 1/6 1/12 1/4"
+  expect straight.difficulty == 14 and rhythm.difficulty == 14
+  expect (rhythm.ticks.per_bar, rhythm.ticks.per_beat, rhythm.ticks.per_whole) == (48, 12, 48)
+  expect rhythm.notes.map(note => rhythm.ticks.rescale(note.start, 2400))
+    == [0, 600, 1000, 1200, 1600, 1800]
+}
+
+test "the ticks are tripled even if nothing moves" {
+  straight = rung(ladder_of(), 3)
+  expect "{straight}" == "1/2 1/4 1/4" and "{swung(straight)}" == "1/2 1/4 1/4"
+  expect swung(straight).ticks.per_bar == 48
+}
+
+test "an early note is still early" {
+  straight = rung(ladder_of(), 5, syncopation: 50)
+  rhythm = swung(straight)
+  expect "{straight}" == "3/8 1/8 1/16 <1/8 <5/16"
+  expect "{rhythm}" == "5/12 1/12 1/12 <1/8 <7/24"
+  expect rhythm.difficulty == 24
+  expect rhythm.notes[3..].map(note => rhythm.ticks.fraction(note.early))
+    == [Fraction(1, 12), Fraction(1, 24)]
+}
+
+test "a step of a course swings as a rung does" {
+  course = ladder_of().course(5, syncopation: 50) else panic("no such course")
+  step = course.step(5) else panic("no such step")
+  expect "{step.rhythm}" == "3/8 1/8 3/16 <5/16"
+  expect "{swung(step.rhythm)}" == "5/12 1/12 5/24 <7/24"
+}
+
+test "rests swing too, and swung eighths don't swing again" {
+  ladder = ladder_of(style: Style { shortest: Fraction(1, 12), rests: 100 })
+  (straight, before, after) = each(
+    (rung(ladder, 8), "1/8 1/8 1/8 1/8 1/8 1/8 1/8 1/8", "1/6 1/12 1/6 1/12 1/6 1/12 1/6 1/12"),
+    (rung(ladder, 3, 100), "1/8 <1/8 (1/8) <1/8 (1/2)", "1/6 <1/12 (1/6) <1/12 (1/2)"),
+  )
+
+  expect "{straight}" == before
+  expect "{swung(straight)}" == after
+  expect "{swung(swung(straight))}" == after
+}
+
+test "the beats of 6/8 are eighths" {
+  straight = rung(ladder_of(Meter(6, 8), Style { shortest: Fraction(1, 32) }), 7)
+  expect "{straight}" == "1/4 1/16 1/16 1/8 1/32 (1/32) 1/16 1/8"
+  expect "{swung(straight)}" == "1/4 1/12 1/24 1/8 1/24 (1/24) 1/24 1/8"
+}
+
+test "a beat with a triplet stays as it is" {
+  style = Style { subdivisions: [2, 3], shortest: Fraction(1, 12), rests: 40 }
+  straight = rung(ladder_of(Meter.grouped([3, 2], 4), style, seed: 3), 8, syncopation: 100)
+  expect "{straight}" == "1/12 1/12 1/12 1/4 (1/8) 1/8 1/12 (1/12) <5/24 1/8"
+  expect "{swung(straight)}" == "1/12 1/12 1/12 1/4 (1/6) 1/12 1/12 (1/12) <1/4 1/12"
+}
+
+test "an early note's own place can be a beat's only tuplet" {
+  style = Style { subdivisions: [2, 3], shortest: Fraction(1, 24) }
+  straight = rung(ladder_of(Meter(2, 4), style, seed: 33), 3, syncopation: 100)
+  expect "{straight}" == "1/8 <1/4 <1/8"
+  expect "{swung(straight)}" == "1/6 <5/24 <1/8"
+}
+
+test "there's no swung version if its ticks wouldn't fit in 64 bits" {
+  subdivisions = List.filled_by(41, index => Subdivision(index + 2))
+  style = Style { subdivisions, shortest: Fraction(1, 168) }
+  rhythm = swung(rung(ladder_of(Meter(14, 4), style), 1))
+  expect "{rhythm}" == "7/2" and rhythm.ticks.per_bar == 9_200_527_969_062_830_400
+  expect rung(ladder_of(Meter(15, 4), style), 1).swung() is none
+}
