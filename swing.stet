@@ -3,12 +3,13 @@
 part of notes
 
 // Returns the rhythm with swing, in three times as many ticks, or none if those don't fit in an
-// Int. A beat stays as it is if it has a tuplet.
+// Int. A beat stays as it is if it has a tuplet, or if swing would leave a note or a rest that
+// begins in it shorter than the minimum.
 pub fn Rhythm.swung(self) -> Rhythm? {
   require @is_within_bar()
 
   finer = try @ticks.tripled()
-  swing = Swing { per_beat: @ticks.per_beat, straight: @straight_beats() }
+  swing = Swing { per_beat: @ticks.per_beat, straight: @straight_beats(finer.shortest) }
   Rhythm { notes: @notes.map(note => swing.note(note)), ticks: finer, difficulty: @difficulty }
 }
 
@@ -23,14 +24,21 @@ pub fn Rhythm.is_within_bar(self) -> Bool {
   })
 }
 
-// The beats that don't swing, counted from 0.
-fn Rhythm.straight_beats(self) -> Set<Int> {
+// The beats that don't swing, counted from 0. `shortest` is in the swung rhythm's ticks.
+fn Rhythm.straight_beats(self, shortest: Positive) -> Set<Int> {
   per_beat = @ticks.per_beat
   step = finest_half(per_beat)
   var straight = Set<Int>()
   for note in @notes {
-    for tick in [note.start, note.start + note.length, note.start + note.early] {
+    stop = note.start + note.length
+    for tick in [note.start, stop, note.start + note.early] {
       if tick % step != 0 { straight.add(tick / per_beat) }
+    }
+
+    for (from, length) in [(note.start, note.length), (stop, note.rest)] {
+      if length > 0 and swung_length(from, length, per_beat) < shortest {
+        straight.add(from / per_beat)
+      }
     }
   }
 
@@ -42,6 +50,14 @@ fn finest_half(per_beat: Positive) -> Positive {
   var part = per_beat
   while part % 2 == 0 { part /= 2 }
   part
+}
+
+// How long a note or a rest would be if just the beat that it begins in were swung. If it ends in a
+// later beat, swinging that too can only lengthen it.
+fn swung_length(from: Int, length: Int, per_beat: Positive) -> Int {
+  to = from + length
+  end = if to / per_beat == from / per_beat { swung_tick(to, per_beat) } else { 3 * to }
+  end - swung_tick(from, per_beat)
 }
 
 // Takes times from a rhythm that has `per_beat` ticks in a beat to its swung version.

@@ -1,6 +1,6 @@
 // Examples of swing, through the calls that a user has.
 
-import rhythms { Fraction, Ladder, Meter, Percent, Rhythm, Style, Subdivision }
+import rhythms { Fraction, Ladder, Meter, Note, Percent, Positive, Rhythm, Style, Subdivision }
 import ./helpers { ladder_of }
 
 fn rung(ladder: Ladder, note_count: Int, syncopation: Percent = 0) -> Rhythm {
@@ -81,4 +81,63 @@ test "there's no swung version if its ticks wouldn't fit in 64 bits" {
   rhythm = swung(rung(ladder_of(Meter(14, 4), style), 1))
   expect "{rhythm}" == "7/2" and rhythm.ticks.per_bar == 9_200_527_969_062_830_400
   expect rung(ladder_of(Meter(15, 4), style), 1).swung() is none
+}
+
+test "a beat stays straight if swing would take a note below the minimum" {
+  (denominator, expected) = each(
+    (8, "1/8 1/8"),
+    (11, "1/8 1/8"),
+    (12, "1/6 1/12"),
+    (16, "1/16 1/16 1/16 1/16"),
+    (23, "1/16 1/16 1/16 1/16"),
+    (24, "1/12 1/12 1/24 1/24"),
+  )
+
+  ladder = ladder_of(Meter(1, 4), Style { shortest: Fraction(1, denominator) })
+  expect "{swung(rung(ladder, ladder.size()))}" == expected
+}
+
+// A bar of 2/4 with a minimum of one tick, given the length and the rest of each note.
+fn written(ticks_per_whole: Positive, lengths: [(Int, Int)]) -> Rhythm {
+  style = Style { shortest: Fraction(1, ticks_per_whole) }
+  var notes = List<Note>(), start = 0
+  for (length, rest) in lengths {
+    notes.push(Note { start, length, rest, early: 0 })
+    start += length + rest
+  }
+
+  Rhythm { ..rung(ladder_of(Meter(2, 4), style), 1), notes }
+}
+
+test "the minimum only holds back the beat whose note or rest would be too short" {
+  expect "{swung(written(16, [(3, 0), (1, 0), (2, 0), (2, 0)]))}" == "3/16 1/16 1/6 1/12"
+  expect "{swung(written(16, [(2, 2), (3, 1)]))}" == "1/6 (1/12) 3/16 (1/16)"
+  expect "{swung(written(16, [(2, 0), (1, 0), (3, 0), (2, 0)]))}" == "1/8 1/16 11/48 1/12"
+}
+
+test "the last sixteenth of a beat swings if it's held into the next" {
+  expect "{swung(written(16, [(3, 0), (2, 0), (3, 0)]))}" == "5/24 1/8 1/6"
+}
+
+test "a beat swings again if swing left no thirds in it" {
+  once = swung(written(32, [(3, 0), (13, 0)]))
+  expect "{once}" == "1/8 3/8" and "{swung(once)}" == "1/6 1/3"
+}
+
+test "a rhythm that a caller has edited swings, so long as it's within its bar" {
+  var rhythm = rung(ladder_of(), 6)
+  rhythm.notes = [rhythm.notes[4], rhythm.notes[1]]
+  expect "{swung(rhythm)}" == "1/12 1/6"
+  expect swung(Rhythm { ..rhythm, notes: [] }).notes.is_empty()
+
+  outside = each(Int.min_value(), -1, 16, Int.max_value())
+  note = rhythm.notes[0]
+  rhythm.notes[0] = each(
+    Note { ..note, start: outside },
+    Note { ..note, length: outside },
+    Note { ..note, rest: outside },
+    Note { ..note, early: outside },
+  )
+
+  expect not rhythm.is_within_bar()
 }
