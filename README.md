@@ -1,5 +1,5 @@
 # rhythms
-A Stet package for rhythms that get busier or trickier by degrees. Give it a meter, the subdivisions that you allow and a random generator. It grows a tree of durations, strong positions first, and returns a *ladder* of related one-bar rhythms. Each rung has one more note than the last, and any rung can be syncopated by as much as you choose. A *course* leads up to any of those rhythms, one change at a time.
+A Stet package for rhythms that get busier or trickier by degrees. Give it a meter, the subdivisions that you allow and a random generator. It grows a tree of durations, strong positions first, and returns a *ladder* of related one-bar rhythms. Each rung has one more note than the last, and any rung can be syncopated by as much as you choose. A *course* leads up to any of those rhythms, one change at a time, and any rhythm can be played with swing.
 
 Add it with `stet add DIR local/rhythms`, where DIR is this folder. The first time, that spends some 25 seconds proving the package's indexes and sums.
 
@@ -128,6 +128,32 @@ One lesson is the goal. For more, there are that many aims, evenly spaced from t
 
 A course keeps its own copy of the ladder, and only builds the steps that you ask for, each in about the time of the goal's rung. Growing a ladder of 65,536 rungs and getting eight lessons from a course of 45,843 steps takes about 20 ms. Getting every step costs the square of the goal's notes, as `rungs()` does.
 
+## Swing
+`rhythm.swung()` moves the middle of each beat to two thirds of the way through it. Times in the first half stretch evenly, and those in the second shrink, so an early note is still early. The beats are the meter's own, which in 6/8 are eighths, and 3 needn't be among the subdivisions.
+
+```stet
+import random
+import local/rhythms { Meter }
+
+fn main() {
+  var rng = random.new(7)
+  straight = rhythms.grow(Meter(4, 4), edit rng).rung(6) else return
+  swung = straight.swung() else return
+  Console.print("{straight} becomes {swung}")
+  Console.print("{swung.notes.map(note => swung.ticks.rescale(note.start, 2400))} ms")
+}
+```
+```text
+1/4 1/8 1/8 1/8 1/8 1/4 becomes 1/4 1/6 1/12 1/6 1/12 1/4
+[0, 600, 1000, 1200, 1600, 1800] ms
+```
+
+Two kinds of beat stay as they are:
+- One with a tuplet, where a note begins, a rest begins or an early note has its own place at a point that halving the beat again and again never reaches.
+- One where swing would make a note or a rest shorter than the style's minimum. In 4/4, two eighths need a minimum of 1/12 or less to swing, and four sixteenths need 1/24.
+
+The result is a rhythm with the same difficulty. It always has three times as many ticks in a bar, a beat and a whole note, so convert its times with its own `ticks`. `swung` returns none if those wouldn't fit in 64 bits.
+
 ## What's proved
 These hold whatever the meter, style and random numbers. The claims are in proved.stet and beside the code, and their lemmas are in proofs/.
 
@@ -188,4 +214,4 @@ The first three are tried on hundreds of ladders, and most of the others on exam
 - Fractions are in lowest terms, and rhythms print as shown.
 
 ## What's checked at run time
-An argument that's out of range panics, such as a percentage over 100, a subdivision below 2, fewer than one lesson, a negative fraction, or a tick outside the bar for `rescale`.
+An argument that's out of range panics, such as a percentage over 100, a subdivision below 2, fewer than one lesson, a negative fraction, or a tick outside the bar for `rescale`. So does `swung`, if you've edited a rhythm to have a negative number or a time outside its bar. `rhythm.is_within_bar()` tests for that.
