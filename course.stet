@@ -69,6 +69,7 @@ pub fn Course.step(self, number: Int) -> Step? {
       and step.rhythm.fills_bar()
       and step.rhythm.has_nothing_too_short()
       and step.rhythm.keeps_notes_apart()
+      and step.rhythm.is_within_bar()
   }
 
   claim if result is some(step) { @is_step(step) }

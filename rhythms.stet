@@ -100,6 +100,7 @@ pub fn Ladder.rung(self, note_count: Int, syncopation: Percent = 0) -> Rhythm? {
       and rhythm.fills_bar()
       and rhythm.has_nothing_too_short()
       and rhythm.keeps_notes_apart()
+      and rhythm.is_within_bar()
   }
 
   claim if result is some(rhythm) {
@@ -151,6 +152,7 @@ fn Ladder.rhythm(self, homes: [Size], starts: [Size]) -> Rhythm {
   claim never panics except [too_large_to_score]
   claim @strikes(result, homes, starts)
   claim result.fills_bar() and result.has_nothing_too_short() and result.keeps_notes_apart()
+  claim result.is_within_bar()
   claim every index, note in result.notes { @belongs_at(note, homes[index]) and @is_on_grid(note) }
   claim result.notes.count(note => note.early > 0)
     == range_list(0, homes.size).count(note => starts[note] != homes[note])

@@ -7,25 +7,32 @@ part of notes
 // begins in it shorter than the minimum.
 pub fn Rhythm.swung(self) -> Rhythm? {
   require @is_within_bar()
+  claim never panics
+  claim (result is none) == (3 * max(@ticks.per_bar, @ticks.per_whole) > Int.max_value())
+  claim if result is some(swung) {
+    swung.ticks.are_triple(@ticks) and swung.difficulty == @difficulty
+  }
 
   finer = try @ticks.tripled()
-  swing = Swing { per_beat: @ticks.per_beat, straight: @straight_beats(finer.shortest) }
+  swing = Swing { ticks: @ticks, straight: @straight_beats(finer.shortest) }
   Rhythm { notes: @notes.map(note => swing.note(note)), ticks: finer, difficulty: @difficulty }
 }
 
 // Whether every time in the rhythm is inside its bar, and no note or rest runs backward. That's
 // only false of one that a caller has edited.
-pub fn Rhythm.is_within_bar(self) -> Bool {
-  @notes.all(note => {
-    0 <= note.start < @ticks.per_bar
-      and 0 <= note.early < @ticks.per_bar - note.start
-      and 0 <= note.length <= @ticks.per_bar - note.start
-      and 0 <= note.rest <= @ticks.per_bar - note.start - note.length
-  })
+pub fn Rhythm.is_within_bar(self) -> Bool { @notes.all(note => note.is_within(@ticks.per_bar)) }
+
+fn Note.is_within(self, per_bar: Positive) -> Bool {
+  0 <= @start < per_bar
+    and 0 <= @early < per_bar - @start
+    and 0 <= @length <= per_bar - @start
+    and 0 <= @rest <= per_bar - @start - @length
 }
 
 // The beats that don't swing, counted from 0. `shortest` is in the swung rhythm's ticks.
 fn Rhythm.straight_beats(self, shortest: Positive) -> Set<Int> {
+  proved require @is_within_bar() and 3 * @ticks.per_bar <= Int.max_value()
+
   per_beat = @ticks.per_beat
   step = finest_half(per_beat)
   var straight = Set<Int>()
@@ -36,7 +43,7 @@ fn Rhythm.straight_beats(self, shortest: Positive) -> Set<Int> {
     }
 
     for (from, length) in [(note.start, note.length), (stop, note.rest)] {
-      if length > 0 and swung_length(from, length, per_beat) < shortest {
+      if length > 0 and swung_length(from, length, @ticks) < shortest {
         straight.add(from / per_beat)
       }
     }
@@ -54,16 +61,20 @@ fn finest_half(per_beat: Positive) -> Positive {
 
 // How long a note or a rest would be if just the beat that it begins in were swung. If it ends in a
 // later beat, swinging that too can only lengthen it.
-fn swung_length(from: Int, length: Int, per_beat: Positive) -> Int {
+fn swung_length(from: Int, length: Int, ticks: Ticks) -> Int {
+  proved require can_swing(from, ticks) and can_swing(from + length, ticks)
+
   to = from + length
-  end = if to / per_beat == from / per_beat { swung_tick(to, per_beat) } else { 3 * to }
-  end - swung_tick(from, per_beat)
+  end = if to / ticks.per_beat == from / ticks.per_beat { swung_tick(to, ticks) } else { 3 * to }
+  end - swung_tick(from, ticks)
 }
 
-// Takes times from a rhythm that has `per_beat` ticks in a beat to its swung version.
-type Swing { per_beat: Positive, straight: Set<Int> }
+// Takes times from a rhythm that has these ticks to its swung version.
+type Swing { ticks: Ticks, straight: Set<Int> }
 
 fn Swing.note(self, note: Note) -> Note {
+  proved require note.is_within(@ticks.per_bar) and 3 * @ticks.per_bar <= Int.max_value()
+
   start = @tick(note.start)
   stop = @tick(note.start + note.length)
   Note {
@@ -75,12 +86,21 @@ fn Swing.note(self, note: Note) -> Note {
 }
 
 fn Swing.tick(self, tick: Int) -> Int {
-  if @straight.has(tick / @per_beat) { 3 * tick } else { swung_tick(tick, @per_beat) }
+  proved require can_swing(tick, @ticks)
+
+  if @straight.has(tick / @ticks.per_beat) { 3 * tick } else { swung_tick(tick, @ticks) }
 }
 
 // Where a time goes if its beat swings, in ticks that are three times as fine. The delay grows
 // evenly from nothing at either end of the beat to a sixth of it in the middle.
-fn swung_tick(tick: Int, per_beat: Positive) -> Int {
-  offset = tick % per_beat
-  3 * tick + min(offset, per_beat - offset)
+fn swung_tick(tick: Int, ticks: Ticks) -> Int {
+  proved require can_swing(tick, ticks)
+  claim 3 * tick <= result <= 3 * ticks.per_bar
+
+  offset = tick % ticks.per_beat
+  3 * tick + min(offset, ticks.per_beat - offset)
+}
+
+spec fn can_swing(tick: Int, ticks: Ticks) -> Bool {
+  0 <= tick <= ticks.per_bar and 3 * ticks.per_bar <= Int.max_value()
 }

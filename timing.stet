@@ -60,8 +60,8 @@ pub type Ticks {
   internal readonly minimum: Fraction,
 }
   claim @shortest <= @per_bar
-  claim @per_bar % @per_beat == 0
-  claim @shortest == (@per_whole * @minimum.numerator).ceil_div(@minimum.denominator)
+  claim is_whole_beats(@per_bar, @per_beat)
+  claim rounds_up(@shortest, @minimum, @per_whole)
 
 Ticks is Equal
 
@@ -100,10 +100,31 @@ internal fn Ticks.new(meter: Meter, subdivisions: [Subdivision], shortest: Fract
 
 // Returns ticks that are three times as fine, or none if they don't fit in an Int.
 internal fn Ticks.tripled(self) -> Ticks? {
+  claim (result is none) == (3 * max(@per_bar, @per_whole) > Int.max_value())
+  claim if result is some(finer) { finer.are_triple(self) and finer.shortest <= 3 * @shortest }
+
   per_bar = try @per_bar.checked_mul(3)
   per_whole = try @per_whole.checked_mul(3)
   shortest = per_whole.mul_div(@minimum.numerator, @minimum.denominator, :ceiling) else never
   Ticks { per_bar, per_beat: 3 * @per_beat, per_whole, shortest, minimum: @minimum }
+}
+
+// This and `rounds_up` are opaque, since their arithmetic would slow every proof that has ticks.
+spec fn is_whole_beats(length: Int, per_beat: Positive) -> Bool {
+  opaque
+  length % per_beat == 0
+}
+
+spec fn rounds_up(ticks: Int, length: Fraction, per_whole: Int) -> Bool {
+  opaque
+  ticks == (per_whole * length.numerator).ceil_div(length.denominator)
+}
+
+internal spec fn Ticks.are_triple(self, coarser: Ticks) -> Bool {
+  @per_bar == 3 * coarser.per_bar
+    and @per_beat == 3 * coarser.per_beat
+    and @per_whole == 3 * coarser.per_whole
+    and @minimum == coarser.minimum
 }
 
 internal spec fn fits_in_bar(length: Fraction, meter: Meter) -> Bool {
