@@ -1,6 +1,6 @@
 // A finished bar, as its player sees it.
 
-part swing
+part swing, swing_terms, proofs/swing
 
 import ./meter { Meter, Positive }
 import ./schedule { Change }

@@ -13,6 +13,16 @@ pub fn Rhythm.swung(self) -> Rhythm? {
     swung.ticks.are_triple(@ticks) and swung.difficulty == @difficulty
   }
 
+  claim if result is some(swung) {
+    swung.notes.size == @notes.size and every index, note in @notes {
+      every point: Point {
+        beat = note.time(point) / @ticks.per_beat
+        swings = not @stays_straight(beat, swung.ticks.shortest)
+        swung.notes[index].time(point) == finer_time(note.time(point), @ticks.per_beat, swings)
+      }
+    }
+  }
+
   finer = try @ticks.tripled()
   swing = Swing { ticks: @ticks, straight: @straight_beats(finer.shortest) }
   Rhythm { notes: @notes.map(note => swing.note(note)), ticks: finer, difficulty: @difficulty }
@@ -32,21 +42,28 @@ fn Note.is_within(self, per_bar: Positive) -> Bool {
 // The beats that don't swing, counted from 0. `shortest` is in the swung rhythm's ticks.
 fn Rhythm.straight_beats(self, shortest: Positive) -> Set<Int> {
   proved require @is_within_bar() and 3 * @ticks.per_bar <= Int.max_value()
+  claim every beat: Int { result.has(beat) == @stays_straight(beat, shortest) }
 
   per_beat = @ticks.per_beat
   step = finest_half(per_beat)
   var straight = Set<Int>()
-  for note in @notes {
-    stop = note.start + note.length
-    for tick in [note.start, stop, note.start + note.early] {
-      if tick % step != 0 { straight.add(tick / per_beat) }
+  for done, note in @notes {
+    invariant every beat: Int {
+      straight.has(beat)
+        == any earlier in @notes[..done] { earlier.holds_back(beat, per_beat, shortest) }
     }
 
-    for (from, length) in [(note.start, note.length), (stop, note.rest)] {
-      if length > 0 and swung_length(from, length, @ticks) < shortest {
-        straight.add(from / per_beat)
-      }
+    stop = note.start + note.length
+    place = note.start + note.early
+    if note.start % step != 0 or is_cut_short(note.start, stop, @ticks, shortest) {
+      straight.add(note.start / per_beat)
     }
+
+    if stop % step != 0 or is_cut_short(stop, stop + note.rest, @ticks, shortest) {
+      straight.add(stop / per_beat)
+    }
+
+    if place % step != 0 { straight.add(place / per_beat) }
   }
 
   straight
@@ -54,19 +71,36 @@ fn Rhythm.straight_beats(self, shortest: Positive) -> Set<Int> {
 
 // Halving a beat again and again reaches the multiples of this many ticks, and no other tick.
 fn finest_half(per_beat: Positive) -> Positive {
+  claim every tick: Int {
+    if tick >= 0 { halving_reaches(tick, per_beat) == (tick % result == 0) }
+  }
+
   var part = per_beat
-  while part % 2 == 0 { part /= 2 }
+  spec var halvings = 0
+  while part % 2 == 0 {
+    invariant 0 <= halvings < 63 and per_beat == part * 2.power(halvings)
+
+    part /= 2
+    spec halvings += 1
+  }
+
+  prove every tick: Int {
+    if tick >= 0 { halving_reaches(tick, per_beat) == (tick % part == 0) }
+  } by {
+    halving_reaches_the_multiples(tick, per_beat, part, halvings)
+  }
+
   part
 }
 
-// How long a note or a rest would be if just the beat that it begins in were swung. If it ends in a
-// later beat, swinging that too can only lengthen it.
-fn swung_length(from: Int, length: Int, ticks: Ticks) -> Int {
-  proved require can_swing(from, ticks) and can_swing(from + length, ticks)
+// Whether there's a note or a rest between these times that would be too short if the beat that it
+// begins in swung. If it ends in a later beat, swinging that one too can only lengthen it.
+fn is_cut_short(from: Int, to: Int, ticks: Ticks, shortest: Positive) -> Bool {
+  proved require can_swing(from, ticks) and can_swing(to, ticks)
+  claim result == is_cut_short_by(from / ticks.per_beat, from, to, ticks.per_beat, shortest)
 
-  to = from + length
   end = if to / ticks.per_beat == from / ticks.per_beat { swung_tick(to, ticks) } else { 3 * to }
-  end - swung_tick(from, ticks)
+  from < to and end - swung_tick(from, ticks) < shortest
 }
 
 // Takes times from a rhythm that has these ticks to its swung version.
@@ -74,6 +108,10 @@ type Swing { ticks: Ticks, straight: Set<Int> }
 
 fn Swing.note(self, note: Note) -> Note {
   proved require note.is_within(@ticks.per_bar) and 3 * @ticks.per_bar <= Int.max_value()
+  claim every point: Point {
+    swings = not @straight.has(note.time(point) / @ticks.per_beat)
+    result.time(point) == finer_time(note.time(point), @ticks.per_beat, swings)
+  }
 
   start = @tick(note.start)
   stop = @tick(note.start + note.length)
@@ -95,12 +133,9 @@ fn Swing.tick(self, tick: Int) -> Int {
 // evenly from nothing at either end of the beat to a sixth of it in the middle.
 fn swung_tick(tick: Int, ticks: Ticks) -> Int {
   proved require can_swing(tick, ticks)
+  claim result == finer_time(tick, ticks.per_beat, true)
   claim 3 * tick <= result <= 3 * ticks.per_bar
 
   offset = tick % ticks.per_beat
   3 * tick + min(offset, ticks.per_beat - offset)
-}
-
-spec fn can_swing(tick: Int, ticks: Ticks) -> Bool {
-  0 <= tick <= ticks.per_bar and 3 * ticks.per_bar <= Int.max_value()
 }

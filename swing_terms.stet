@@ -1,0 +1,64 @@
+// The terms that the claims about swing are written in.
+
+part of notes
+
+spec fn can_swing(tick: Int, ticks: Ticks) -> Bool {
+  0 <= tick <= ticks.per_bar and 3 * ticks.per_bar <= Int.max_value()
+}
+
+// A note's times are where it begins, where it stops, where any rest ends, and its own place.
+internal type Point = start | stop | end | place
+
+internal spec fn Note.time(self, point: Point) -> Int {
+  match point {
+    :start => @start
+    :stop => @start + @length
+    :end => @start + @length + @rest
+    :place => @start + @early
+  }
+}
+
+// Where a time belongs, in ticks that are three times as fine. If its beat swings, the first half
+// is 4/3 as long as it was, and the second half 2/3.
+internal spec fn finer_time(tick: Int, per_beat: Positive, swings: Bool) -> Int {
+  opaque
+  begins = tick / per_beat * per_beat
+  ends = begins + per_beat
+  if not swings {
+    3 * tick
+  } else if tick - begins <= ends - tick {
+    3 * begins + 4 * (tick - begins)
+  } else {
+    3 * ends - 2 * (ends - tick)
+  }
+}
+
+// `shortest` is in the swung rhythm's ticks, here and below.
+internal spec fn Rhythm.stays_straight(self, beat: Int, shortest: Int) -> Bool {
+  any note in @notes { note.holds_back(beat, @ticks.per_beat, shortest) }
+}
+
+spec fn Note.holds_back(self, beat: Int, per_beat: Positive, shortest: Int) -> Bool {
+  is_tuplet_in(beat, @time(:start), per_beat)
+    or is_tuplet_in(beat, @time(:stop), per_beat)
+    or is_tuplet_in(beat, @time(:place), per_beat)
+    or is_cut_short_by(beat, @time(:start), @time(:stop), per_beat, shortest)
+    or is_cut_short_by(beat, @time(:stop), @time(:end), per_beat, shortest)
+}
+
+spec fn is_tuplet_in(beat: Int, tick: Int, per_beat: Positive) -> Bool {
+  tick / per_beat == beat and not halving_reaches(tick, per_beat)
+}
+
+spec fn halving_reaches(tick: Int, per_beat: Positive) -> Bool {
+  opaque
+  any halvings: Size { tick * 2.power(halvings) % per_beat == 0 }
+}
+
+// Whether a note or a rest begins in this beat, and would be too short if just this beat swung.
+spec fn is_cut_short_by(beat: Int, from: Int, to: Int, per_beat: Positive, shortest: Int) -> Bool {
+  from < to
+    and from / per_beat == beat
+    and finer_time(to, per_beat, to / per_beat == beat) - finer_time(from, per_beat, true)
+      < shortest
+}
