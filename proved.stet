@@ -4,6 +4,7 @@
 part proofs/rules
 
 import random { Rng }
+import ./notes { Point }
 import ./rhythms {
   Course, Ladder, Meter, Note, Percent, Positive, Rhythm, Style, Subdivision, Ticks,
 }
@@ -391,4 +392,104 @@ pub proof fn step_is_between_its_rung_and_the_goal(
   if ladder.course(note_count, syncopation, start) is some(course) {
     rhythms.step_has_a_rungs_notes(course, number)
   }
+}
+
+// Rule 17. Times that differed still do, so no note, rest or shift shrinks to nothing.
+pub proof fn swing_keeps_everything_in_order(
+  rhythm: Rhythm,
+  index: Int,
+  point: Point,
+  other_index: Int,
+  other_point: Point,
+) {
+  require rhythm.is_within_bar(),
+    0 <= index < rhythm.notes.size,
+    0 <= other_index < rhythm.notes.size
+  claim if rhythm.swung() is some(swung) {
+    swung.notes.size == rhythm.notes.size
+      and (swung.notes[index].time(point) < swung.notes[other_index].time(other_point))
+        == (rhythm.notes[index].time(point) < rhythm.notes[other_index].time(other_point))
+  }
+
+  if rhythm.swung() is some(swung) {
+    notes.times_keep_their_order(
+      rhythm,
+      swung.ticks.shortest,
+      rhythm.notes[index].time(point),
+      rhythm.notes[other_index].time(other_point),
+    )
+  }
+}
+
+// Rule 18.
+pub proof fn swing_keeps_to_the_beats(rhythm: Rhythm, index: Int, point: Point) {
+  require rhythm.is_within_bar(), 0 <= index < rhythm.notes.size
+  claim if rhythm.swung() is some(swung) {
+    before = rhythm.notes[index].time(point)
+    after = swung.notes[index].time(point)
+    after >= 3 * before
+      and after / swung.ticks.per_beat == before / rhythm.ticks.per_beat
+      and (after == 3 * before or before % rhythm.ticks.per_beat != 0)
+  }
+
+  notes.time_keeps_its_beat(rhythm.notes[index].time(point), rhythm.ticks.per_beat, true)
+  notes.time_keeps_its_beat(rhythm.notes[index].time(point), rhythm.ticks.per_beat, false)
+}
+
+// Rules 1, 2, 4 and 17. Every rung and step meets these requirements, and so does the result, so it
+// can be swung again.
+pub proof fn swing_keeps_a_rhythm_sound(rhythm: Rhythm) {
+  require rhythm.is_within_bar(), rhythm.fills_bar()
+  require rhythm.has_nothing_too_short(), rhythm.keeps_notes_apart()
+  claim if rhythm.swung() is some(swung) { swung.is_within_bar() and swung.fills_bar() }
+  claim if rhythm.swung() is some(swung) {
+    swung.has_nothing_too_short() and swung.keeps_notes_apart()
+  }
+
+  claim if rhythm.swung() is some(swung) {
+    every index, note in rhythm.notes { swung.notes[index].has_marks_of(note) }
+  }
+
+  if rhythm.swung() is some(swung) { notes.swung_rhythm_is_sound(rhythm, swung) }
+}
+
+// Rules 1 and 2 with swing, measured against the meter and the minimum that the user gave.
+pub fn any_swung_rung(
+  meter: Meter,
+  style: Style,
+  edit rng: Rng,
+  note_count: Int,
+  syncopation: Percent,
+) -> Rhythm? {
+  claim if succeeds and result is some(rhythm) { is_as_asked(rhythm, meter, style) }
+
+  rhythm = try rhythms.grow(meter, edit rng, style).rung(note_count, syncopation)
+  proof swung_rhythm_is_as_asked(rhythm, meter, style)
+  rhythm.swung()
+}
+
+// The same, for a step of a course.
+pub fn any_swung_step(
+  meter: Meter,
+  style: Style,
+  edit rng: Rng,
+  note_count: Int,
+  syncopation: Percent,
+  start: Int,
+  number: Int,
+) -> Rhythm? {
+  claim if succeeds and result is some(rhythm) { is_as_asked(rhythm, meter, style) }
+
+  course = try rhythms.grow(meter, edit rng, style).course(note_count, syncopation, start)
+  rhythm = (try course.step(number)).rhythm
+  proof swung_rhythm_is_as_asked(rhythm, meter, style)
+  rhythm.swung()
+}
+
+spec fn is_as_asked(rhythm: Rhythm, meter: Meter, style: Style) -> Bool {
+  total_time(rhythm.notes) * meter.unit == meter.depths.size * rhythm.ticks.per_whole
+    and every note in rhythm.notes {
+      is_long_enough(note.length, rhythm, style)
+        and (note.rest == 0 or is_long_enough(note.rest, rhythm, style))
+    }
 }

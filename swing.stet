@@ -16,9 +16,7 @@ pub fn Rhythm.swung(self) -> Rhythm? {
   claim if result is some(swung) {
     swung.notes.size == @notes.size and every index, note in @notes {
       every point: Point {
-        beat = note.time(point) / @ticks.per_beat
-        swings = not @stays_straight(beat, swung.ticks.shortest)
-        swung.notes[index].time(point) == finer_time(note.time(point), @ticks.per_beat, swings)
+        swung.notes[index].time(point) == @swung_time(note.time(point), swung.ticks.shortest)
       }
     }
   }

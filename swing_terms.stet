@@ -18,6 +18,11 @@ internal spec fn Note.time(self, point: Point) -> Int {
   }
 }
 
+// Whether the note has a rest just if the other does, and is early just if the other is.
+internal spec fn Note.has_marks_of(self, other: Note) -> Bool {
+  (@rest > 0) == (other.rest > 0) and (@early > 0) == (other.early > 0)
+}
+
 // Where a time belongs, in ticks that are three times as fine. If its beat swings, the first half
 // is 4/3 as long as it was, and the second half 2/3.
 internal spec fn finer_time(tick: Int, per_beat: Positive, swings: Bool) -> Int {
@@ -33,8 +38,15 @@ internal spec fn finer_time(tick: Int, per_beat: Positive, swings: Bool) -> Int 
   }
 }
 
-// `shortest` is in the swung rhythm's ticks, here and below.
-internal spec fn Rhythm.stays_straight(self, beat: Int, shortest: Int) -> Bool {
+// Whether a time swings depends only on its beat. `shortest` is in the swung rhythm's ticks, here
+// and below.
+internal spec fn Rhythm.swung_time(self, tick: Int, shortest: Int) -> Int {
+  opaque
+  finer_time(tick, @ticks.per_beat, swings: not @stays_straight(tick / @ticks.per_beat, shortest))
+}
+
+spec fn Rhythm.stays_straight(self, beat: Int, shortest: Int) -> Bool {
+  opaque
   any note in @notes { note.holds_back(beat, @ticks.per_beat, shortest) }
 }
 

@@ -101,7 +101,7 @@ internal fn Ticks.new(meter: Meter, subdivisions: [Subdivision], shortest: Fract
 // Returns ticks that are three times as fine, or none if they don't fit in an Int.
 internal fn Ticks.tripled(self) -> Ticks? {
   claim (result is none) == (3 * max(@per_bar, @per_whole) > Int.max_value())
-  claim if result is some(finer) { finer.are_triple(self) and finer.shortest <= 3 * @shortest }
+  claim if result is some(finer) { finer.are_triple(self) }
 
   per_bar = try @per_bar.checked_mul(3)
   per_whole = try @per_whole.checked_mul(3)
@@ -125,6 +125,7 @@ internal spec fn Ticks.are_triple(self, coarser: Ticks) -> Bool {
     and @per_beat == 3 * coarser.per_beat
     and @per_whole == 3 * coarser.per_whole
     and @minimum == coarser.minimum
+    and @shortest <= 3 * coarser.shortest
 }
 
 internal spec fn fits_in_bar(length: Fraction, meter: Meter) -> Bool {
@@ -155,6 +156,7 @@ internal spec fn Ticks.suit(
   @per_bar == meter.depths.size * @per_beat
     and @per_whole == meter.unit * @per_beat
     and is_fine_enough(@per_beat, meter, subdivisions, shortest)
+    and @minimum == shortest
     and @shortest * shortest.denominator >= shortest.numerator * @per_whole
     and (@shortest - 1) * shortest.denominator < shortest.numerator * @per_whole
 }

@@ -116,3 +116,16 @@ proof fn densest_rung_is_final(ladder: Ladder, rhythm: Rhythm, meter: Meter, sty
     final_note_cannot_be_split(note, meter, style, ticks)
   }
 }
+
+proof fn swung_rhythm_is_as_asked(rhythm: Rhythm, meter: Meter, style: Style) {
+  require rhythm.ticks.suit(meter, style.subdivisions, style.shortest)
+  require rhythm.is_within_bar(), rhythm.fills_bar()
+  require rhythm.has_nothing_too_short(), rhythm.keeps_notes_apart()
+  claim if rhythm.swung() is some(swung) { is_as_asked(swung, meter, style) }
+
+  if rhythm.swung() is some(swung) {
+    swing_keeps_a_rhythm_sound(rhythm)
+    time_adds_up(swung, swung.notes.size)
+    minimum_is_met(swung, style)
+  }
+}
