@@ -31,7 +31,7 @@ pub fn any_rung(
   }
 
   rhythm = try rhythms.grow(meter, edit rng, style).rung(note_count, syncopation)
-  proof time_adds_up(rhythm, rhythm.notes.size)
+  proof time_is_one_bar(rhythm, meter)
 
   // Without this step, the search only sometimes finds the proof.
   proof minimum_is_met(rhythm, style)
@@ -312,7 +312,7 @@ pub fn any_step(
 
   course = try rhythms.grow(meter, edit rng, style).course(note_count, syncopation, start)
   rhythm = (try course.step(number)).rhythm
-  proof time_adds_up(rhythm, rhythm.notes.size)
+  proof time_is_one_bar(rhythm, meter)
   proof minimum_is_met(rhythm, style)
   rhythm
 }

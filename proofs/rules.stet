@@ -88,6 +88,14 @@ proof fn ordinary_ticks_count_every_part(parts: Int, subdivisions: [Subdivision]
   }
 }
 
+proof fn time_is_one_bar(rhythm: Rhythm, meter: Meter) {
+  require rhythm.fills_bar(), rhythm.ticks.per_bar == meter.depths.size * rhythm.ticks.per_beat
+  require rhythm.ticks.per_whole == meter.unit * rhythm.ticks.per_beat
+  claim total_time(rhythm.notes) * meter.unit == meter.depths.size * rhythm.ticks.per_whole
+
+  time_adds_up(rhythm, rhythm.notes.size)
+}
+
 proof fn minimum_is_met(rhythm: Rhythm, style: Style) {
   require rhythm.has_nothing_too_short(), is_long_enough(rhythm.ticks.shortest, rhythm, style)
   claim every note in rhythm.notes {
@@ -125,7 +133,7 @@ proof fn swung_rhythm_is_as_asked(rhythm: Rhythm, meter: Meter, style: Style) {
 
   if rhythm.swung() is some(swung) {
     swing_keeps_a_rhythm_sound(rhythm)
-    time_adds_up(swung, swung.notes.size)
+    time_is_one_bar(swung, meter)
     minimum_is_met(swung, style)
   }
 }
