@@ -431,9 +431,6 @@ pub proof fn swing_keeps_to_the_beats(rhythm: Rhythm, index: Int, point: Point) 
       and after / swung.ticks.per_beat == before / rhythm.ticks.per_beat
       and (after == 3 * before or before % rhythm.ticks.per_beat != 0)
   }
-
-  notes.time_keeps_its_beat(rhythm.notes[index].time(point), rhythm.ticks.per_beat, true)
-  notes.time_keeps_its_beat(rhythm.notes[index].time(point), rhythm.ticks.per_beat, false)
 }
 
 // Rules 1, 2, 4 and 17. Every rung and step meets these requirements, and so does the result, so it

@@ -9,14 +9,9 @@ proof fn halving_reaches_the_multiples(
   require tick >= 0, odd % 2 == 1, per_beat == odd * 2.power(halvings)
   claim halving_reaches(tick, per_beat) == (tick % odd == 0)
 
-  if tick % odd == 0 {
-    division_is_unique(tick * 2.power(halvings), per_beat, tick / odd, 0)
-  } else {
+  if tick % odd != 0 {
     prove every other: Size { tick * 2.power(other) % per_beat != 0 } by {
       doubling_adds_no_odd_factor(tick, odd, other)
-      if tick * 2.power(other) % per_beat == 0 {
-        timing.divides_in_turn(odd, per_beat, tick * 2.power(other))
-      }
     }
   }
 }
@@ -26,48 +21,19 @@ proof fn doubling_adds_no_odd_factor(number: Int, odd: Positive, doublings: Size
   decreases doublings
   claim number * 2.power(doublings) % odd != 0
 
-  if doublings > 0 {
-    spec carry = if 2 * (number % odd) < odd { 0 } else { 1 }
-    division_is_unique(
-      2 * number,
-      odd,
-      2 * (number / odd) + carry,
-      2 * (number % odd) - carry * odd,
-    )
-    doubling_adds_no_odd_factor(2 * number, odd, doublings - 1)
-  }
-}
-
-internal proof fn time_keeps_its_beat(tick: Int, per_beat: Positive, swings: Bool) {
-  spec after = finer_time(tick, per_beat, swings)
-
-  require tick >= 0
-
-  claim after >= 3 * tick and (after == 3 * tick or tick % per_beat != 0)
-  claim after / (3 * per_beat) == tick / per_beat
-
-  division_is_unique(after, 3 * per_beat, tick / per_beat, after - 3 * (tick / per_beat * per_beat))
+  if doublings > 0 { doubling_adds_no_odd_factor(2 * number, odd, doublings - 1) }
 }
 
 internal proof fn times_keep_their_order(rhythm: Rhythm, shortest: Int, tick: Int, other: Int) {
-  spec per_beat = rhythm.ticks.per_beat
-
   require tick >= 0, other >= 0
 
   claim (rhythm.swung_time(tick, shortest) < rhythm.swung_time(other, shortest)) == (tick < other)
-
-  time_keeps_its_beat(tick, per_beat, not rhythm.stays_straight(tick / per_beat, shortest))
-  time_keeps_its_beat(other, per_beat, not rhythm.stays_straight(other / per_beat, shortest))
 }
 
 proof fn barlines_stay(rhythm: Rhythm, shortest: Int) {
   spec per_bar = rhythm.ticks.per_bar
-  spec per_beat = rhythm.ticks.per_beat
 
   claim rhythm.swung_time(0, shortest) == 0 and rhythm.swung_time(per_bar, shortest) == 3 * per_bar
-
-  time_keeps_its_beat(0, per_beat, not rhythm.stays_straight(0, shortest))
-  time_keeps_its_beat(per_bar, per_beat, not rhythm.stays_straight(per_bar / per_beat, shortest))
 }
 
 proof fn length_stays_long_enough(rhythm: Rhythm, shortest: Positive, from: Int, to: Int) {
@@ -78,9 +44,6 @@ proof fn length_stays_long_enough(rhythm: Rhythm, shortest: Positive, from: Int,
     or not is_cut_short_by(from / per_beat, from, to, per_beat, shortest)
 
   claim rhythm.swung_time(to, shortest) - rhythm.swung_time(from, shortest) >= shortest
-
-  time_keeps_its_beat(to, per_beat, true)
-  prove finer_time(from, per_beat, false) == 3 * from and finer_time(to, per_beat, false) == 3 * to
 }
 
 proof fn swung_note_is_sound(rhythm: Rhythm, swung: Rhythm, index: Int) {
@@ -99,7 +62,6 @@ proof fn swung_note_is_sound(rhythm: Rhythm, swung: Rhythm, index: Int) {
   prove moved.time(:end) == rhythm.swung_time(note.time(:end), shortest)
   prove moved.time(:place) == rhythm.swung_time(note.time(:place), shortest)
   barlines_stay(rhythm, shortest)
-  times_keep_their_order(rhythm, shortest, note.start, 0)
   times_keep_their_order(rhythm, shortest, note.start, note.time(:place))
   times_keep_their_order(rhythm, shortest, note.time(:place), rhythm.ticks.per_bar)
   times_keep_their_order(rhythm, shortest, rhythm.ticks.per_bar, note.time(:end))
@@ -120,7 +82,6 @@ internal proof fn swung_rhythm_is_sound(rhythm: Rhythm, swung: Rhythm) {
   claim swung.keeps_notes_apart()
   claim every index, note in rhythm.notes { swung.notes[index].has_marks_of(note) }
 
-  barlines_stay(rhythm, shortest)
   prove every index, moved in swung.notes {
     moved.is_within(swung.ticks.per_bar)
       and moved.has_marks_of(rhythm.notes[index])
