@@ -157,7 +157,7 @@ The result is a rhythm with the same difficulty. It always has three times as ma
 ## What's proved
 These hold whatever the meter, style and random numbers. The claims are in proved.stet and beside the code, and their lemmas are in proofs/.
 
-**Every rhythm**, whether it's a rung or a step of a course
+**Every rhythm**, whether it's a rung or a step of a course, before any swing
 - Its notes and rests follow one another with no gap or overlap, and add up to exactly one bar.
 - No note or rest is shorter than the minimum.
 - A beat, or a part of one, is only split into an allowed number of exactly equal parts. Notes start and stop only where those of the densest rung do.
@@ -186,6 +186,13 @@ These hold whatever the meter, style and random numbers. The claims are in prove
 - Lessons are as many steps as you ask for, or all of them, in order and with no repeats. They end on the goal, and each is the step that the rule above gives its aim.
 - `hardest_up_to` gives the hardest step at or below the difficulty, and none only if there's no such step.
 
+**Swing**
+- A swung rhythm has the same difficulty, and three times as many ticks in a bar, a beat and a whole note. There's none exactly when those wouldn't fit.
+- It keeps every note and every rest, in the same order. A note is early exactly if it was, and none lands on or passes another.
+- Whatever is on a beat stays there, and nothing moves earlier or into another beat.
+- It fills exactly one bar, and no note or rest is shorter than the minimum, however often it's swung.
+- Every time in a beat goes just where swing puts it, or else none of them moves. A beat is left exactly if it has a tuplet, or if swinging that beat alone would leave a note or a rest that begins in it too short.
+
 **Strong and weak**
 - A *position* is a place where the densest rung has a note. One on a beat is as strong as the meter says, and one between beats is weaker than every beat.
 - The downbeat is the strongest beat, and a higher accent in `Meter.accented` makes a stronger one.
@@ -196,7 +203,7 @@ That last claim is about one split. How positions from different splits compare 
 
 **Panics and endless loops**
 - Every call ends, and no index or sum in the package's own code goes out of range.
-- `grow` never panics. Nor do `rung`, `rungs`, `course` and a course's own calls, on a ladder of up to a billion rungs. Beyond that they panic if a difficulty doesn't fit in 64 bits, which is the one call of `panic` that `stet add` reports.
+- `grow` never panics, and neither does `swung` on a rung, a step or a swung version of one. Nor do `rung`, `rungs`, `course` and a course's own calls, on a ladder of up to a billion rungs. Beyond that they panic if a difficulty doesn't fit in 64 bits, which is the one call of `panic` that `stet add` reports.
 - Nothing is proved about time, memory or stack. A minimum or a number of beats that needs more memory than you have stops the program.
 
 ## What's only tested
@@ -209,7 +216,8 @@ The first three are tried on hundreds of ladders, and most of the others on exam
 - What a tie sounds like, where a rest begins and how far a note is shifted. Changing `rests` moves no onset.
 - The points that make up a difficulty.
 - A course's rests, difficulties and changes match those of a slow model, on hundreds of ladders.
-- Eight lessons from a course of 45,843 steps take under 10 seconds, and the two examples above print what's shown.
+- Swing matches a slow model on hundreds of ladders. On those, the minimum holds back no beat that could have swung together with a later one.
+- Eight lessons from a course of 45,843 steps take under 10 seconds, and the three examples above print what's shown.
 - The same random numbers give the same ladder.
 - Fractions are in lowest terms, and rhythms print as shown.
 
