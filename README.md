@@ -1,7 +1,7 @@
 # rhythms
 A Stet package for rhythms that get busier or trickier by degrees. Give it a meter, the subdivisions that you allow and a random generator. It grows a tree of durations, strong positions first, and returns a *ladder* of related one-bar rhythms. Each rung has one more note than the last, and any rung can be syncopated by as much as you choose. A *course* leads up to any of those rhythms, one change at a time, and any rhythm can be played with swing.
 
-Add it with `stet add DIR local/rhythms`, where DIR is this folder. The first time, that spends some 25 seconds proving the package's indexes and sums.
+Add it with `stet add DIR local/rhythms`, where DIR is this folder. The first time, that spends some 40 seconds proving the package's indexes and sums.
 
 ```stet
 import random
