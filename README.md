@@ -155,51 +155,55 @@ Two kinds of beat stay as they are:
 The result is a rhythm with the same difficulty. It always has three times as many ticks in a bar, a beat and a whole note, so convert its times with its own `ticks`. `swung` returns none if those wouldn't fit in 64 bits.
 
 ## What's proved
-These hold whatever the meter, style and random numbers. The claims are in proved.stet and beside the code, and their lemmas are in proofs/.
+These hold whatever the meter, style and random numbers, for rhythms that you haven't edited. The claims are in proved.stet and beside the code, and their lemmas are in proofs/.
+
+A *position* is a place where the densest rung has a note. The rules go by the package's own strength for each position, and its own difficulty score. Two things about those are only tested: that positions between beats rank rightly when they come from different splits, and that the score has the points given above.
 
 **Every rhythm**, whether it's a rung or a step of a course, before any swing
 - Its notes and rests follow one another with no gap or overlap, and add up to exactly one bar.
 - No note or rest is shorter than the minimum.
-- A beat, or a part of one, is only split into an allowed number of exactly equal parts. Notes start and stop only where those of the densest rung do.
-- `fraction` is exact. `rescale` gives the nearest unit, keeps times in order and keeps both barlines exact. It doesn't keep the minimum, so a note of one unit or less can round to nothing.
+- Each split of a beat, or of a part of one, makes an allowed number of exactly equal parts. Notes start and stop only where those of the densest rung do.
+
+**Converting times**, with or without swing
+- `fraction` is exact.
+- `rescale` gives the nearest unit, keeps times in order and keeps both barlines exact. It doesn't keep the minimum, so a note of one unit or less can round to nothing.
 
 **The ladder**
-- `grow` fails exactly when the minimum is zero or longer than the bar, or when ticks fine enough for every allowed part of a beat would overflow 64 bits in a bar or a whole note. So it accepts any subdivisions with any minimum from a 32nd of a beat up to the bar, if neither number of the time signature is over 50,000.
-- In the densest rung, no allowed subdivision fits in any beat or part of one. A group of beats stays whole only if cutting it at all of its strongest beats would leave a part that's too short, though fewer cuts might fit.
+- `grow` fails exactly when the minimum is zero or longer than the bar, or when timing every allowed split exactly needs more ticks in a bar or a whole note than 64 bits hold.
+- It accepts any subdivisions if the minimum is from a 32nd of a beat up to the bar, and neither number of the time signature is over 50,000.
+- In the densest rung, no allowed subdivision fits in any beat or part of one. A group of beats stays whole only if cutting it at every one of its strongest beats would leave a part that's too short, even if fewer cuts would fit.
 - Rung n has n notes. Before syncopation, it keeps every onset of the rungs below it, and has a higher difficulty.
 - `rungs` starts at one note and climbs by even steps, rounded down, with no repeats. Unless `at_most` is 1, it ends at the densest rung.
 - Without ties or syncopation, no position has a note while a stronger one has none.
 
 **Syncopation** of a rung
 - It only moves notes earlier, within the bar, and loses none. A shifted note never lands on or passes another, or the place where another was.
-- It shifts the share that you ask for, rounded up, of the notes that have a free and weaker position just ahead of them. At 0 it shifts none.
-- More of it keeps every shift that less of it made, and raises the difficulty unless the rhythm stays the same.
-- A note is syncopated, meaning that a stronger position goes by before the next note, exactly if it was shifted.
-- At 0, no note is held across a beat that the meter makes stronger than the note's own, even a beat that the minimum leaves without a note. One that starts between beats is held across none.
+- A note has room if the position just before it is free and weaker. Of those notes, the share that you ask for is shifted, rounded up. At 0 none is.
+- More syncopation keeps every shift that less made, and raises the difficulty unless the rhythm stays the same.
+- Every shifted note is syncopated, and no other is. *Syncopated* means that a stronger position goes by before the next note.
+- At 0, no note is held across a beat that the meter makes stronger than the note's own, even a beat that the minimum leaves without a note. A note that starts between beats isn't held across any beat.
 
 **Courses**
 - There's a course exactly when 1 ≤ `start` ≤ `notes` ≤ `ladder.size()`. It begins on the unsyncopated rung `start`, has one more step for each note to add and each early note of the goal, and ends exactly on the goal.
 - Each step is harder than the one before. It keeps every note, and a note that's early stays where it is.
 - Each step makes just the one change that it reports, apart from lengths and rests. Those, and its difficulty, are worked out as a rung's are.
-- A step has the notes of the rung of its size, each on its own place or where the goal has it. No shifted note lands on or passes another, and a note is syncopated exactly if it was shifted.
+- A step has the notes of the rung of its size, each on its own place or where the goal has it. No shifted note lands on or passes another, and just the shifted notes are syncopated.
 - Notes and shifts come in the order that's given above.
 - Lessons are as many steps as you ask for, or all of them, in order and with no repeats. They end on the goal, and each is the step that the rule above gives its aim.
 - `hardest_up_to` gives the hardest step at or below the difficulty, and none only if there's no such step.
 
 **Swing**
-- A swung rhythm has the same difficulty, and three times as many ticks in a bar, a beat and a whole note. There's none exactly when those wouldn't fit.
-- It keeps every note and every rest, in the same order. A note is early exactly if it was, and none lands on or passes another.
+- A swung rhythm has the same difficulty, and three times as many ticks in a bar, a beat and a whole note. `swung` returns none exactly when those wouldn't fit in 64 bits.
+- It keeps every note and every rest, in the same order. The same notes are early as before, and none lands on or passes another.
 - Whatever is on a beat stays there, and nothing moves earlier or into another beat.
 - It fills exactly one bar, and no note or rest is shorter than the minimum, however often it's swung.
-- Every time in a beat goes just where swing puts it, or else none of them moves. A beat is left exactly if it has a tuplet, or if swinging that beat alone would leave a note or a rest that begins in it too short.
+- A beat stays as it was if it has a tuplet, or if swinging that beat alone would make a note or a rest too short. Every other beat swings as a whole, by the rule above.
 
 **Strong and weak**
-- A *position* is a place where the densest rung has a note. One on a beat is as strong as the meter says, and one between beats is weaker than every beat.
+- A position on a beat is as strong as the meter says, and one between beats is weaker than every beat.
 - The downbeat is the strongest beat, and a higher accent in `Meter.accented` makes a stronger one.
-- `Meter.grouped` follows all four parts of the rule above, given what `Meter(…)` says of a time signature. So every beat that begins a group is stronger than every beat that doesn't.
-- A split into any number of parts has a level for each prime factor, smallest first. Each cut is exactly as many levels down as that makes it, counting from the weakest of the meter's beats and the split's two ends. Its effort is that of the harder end, plus n − 1 for each factor n on the way.
-
-That last claim is about one split. How positions from different splits compare in the finished tree is only tested, and the other proofs take those strengths from the tree.
+- `Meter.grouped` follows all four parts of the rule above, so every beat that begins a group is stronger than every beat that doesn't. That rule builds on the strong beats of a time signature, which are only tested.
+- One split has a level for each prime factor, smallest first, so a split in 6 is a halving and then thirds. Each level is one weaker than the last, and a level of n parts adds n − 1 to the effort.
 
 **Panics and endless loops**
 - Every call ends, and no index or sum in the package's own code goes out of range.
