@@ -14,3 +14,14 @@ fn main() {
 }
 END
 prints 5
+
+release <<'END'
+import local/rhythms { Meter }
+
+fn main() { Console.print("{Meter.grouped([3, 2, 2], 8).depths}") }
+END
+prints '[0, 2, 2, 1, 2, 1, 2]'
+
+sed 's|^import rhythms|import local/rhythms|' "$package/demo/main.stet" | release
+prints "$(cd "$package" && stet run demo/main.stet)
+"
