@@ -15,10 +15,11 @@ passes() {
 }
 
 # Proves and releases the program on standard input, without the proofs that an earlier one saved.
+# Any arguments go to `stet prove`.
 release() {
   rm -rf proofs out
   cat > src/main.stet
-  passes prove
+  passes prove "$@"
   passes release
 }
 
