@@ -18,7 +18,9 @@ proof fn every_shift_arrives(arrivals: [Size], weakening: [Size]) {
   claim arrivals.count(note => weakening[note] > 0) == weakening.count(levels => levels > 0)
 
   arrivals_are_counted_once(arrivals, weakening, arrivals.size)
-  prove every note in 0..weakening.size { arrivals.has(note) } by {
+
+  // With `has`, an importer would have to prove that each index of a proof's list fits in 64 bits.
+  prove every note in 0..weakening.size { arrivals.any(other => other == note) } by {
     has_every_position(arrivals, note)
   }
 
