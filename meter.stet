@@ -169,7 +169,7 @@ fn grouped_depths(groups: [Positive]) -> List<Size> {
       groups[..group].sum(),
       usual_depths(groups.size)[group],
       usual_depths(size),
-      deepest_of(result),
+      deepest_of(result) - deepest_of(usual_depths(size)),
     )
   }
 
@@ -179,38 +179,45 @@ fn grouped_depths(groups: [Positive]) -> List<Size> {
 
   first_depths = usual_depths(groups.size)
   bars = groups.map(usual_depths)
+  levels = bars.map(deepest_of)
 
   // The longest group needn't have the most levels, since 8 has more than 9.
-  weakest = deepest_of(first_depths) + deepest_of(bars.map(deepest_of))
+  weakest = deepest_of(first_depths) + deepest_of(levels)
   var depths = List<Size>()
   for group, bar in bars {
     invariant depths.size == groups[..group].sum() and depths.size >= group
     invariant has_one_downbeat(depths) and every depth in depths { depth <= weakest }
     invariant every done in 0..group {
-      holds_group(depths, groups[..done].sum(), first_depths[done], bars[done], weakest)
+      holds_group(
+        depths,
+        groups[..done].sum(),
+        first_depths[done],
+        bars[done],
+        weakest - levels[done],
+      )
     }
 
-    drop = weakest - deepest_of(bar)
+    drop = weakest - levels[group]
     depths.push(first_depths[group])
     depths.append(bar[1..].map(depth => Size(depth + drop)))
   }
 
-  proof groups_use_every_depth(depths, groups, first_depths, bars, weakest)
+  proof groups_use_every_depth(
+    depths,
+    groups,
+    first_depths,
+    bars,
+    levels,
+    deepest_of(first_depths),
+    weakest,
+  )
   depths
 }
 
 // Whether the beats from `start` on are those of `bar`, with the first at `first_depth` and the
-// others moved down so that the weakest are at `weakest`.
-spec fn holds_group(
-  depths: [Size],
-  start: Int,
-  first_depth: Size,
-  bar: [Size],
-  weakest: Int,
-) -> Bool {
+// others moved down by `drop`.
+spec fn holds_group(depths: [Size], start: Int, first_depth: Size, bar: [Size], drop: Int) -> Bool {
   0 <= start < start + bar.size <= depths.size
     and depths[start] == first_depth
-    and every beat in 1..bar.size {
-      weakest - depths[start + beat] == deepest_of(bar) - bar[beat]
-    }
+    and every beat in 1..bar.size { depths[start + beat] == bar[beat] + drop }
 }
