@@ -44,3 +44,19 @@ fn main() {
 END
 prints '7 [1, 5, 7] 5
 1/3 <1/6 1/8 1/12 <1/6 [0, 800, 1200, 1500, 1700]'
+
+# Swinging a rhythm that's been edited to run past its bar panics, which exits with 101.
+release <<'END'
+import random
+import local/rhythms { Meter }
+
+fn main() {
+  var rng = random.new(7)
+  var rhythm = rhythms.grow(Meter(4, 4), edit rng).rung(1) else return
+  rhythm.notes[0].length += 1
+  Console.print("{rhythm.swung() is none}")
+}
+END
+status=0
+out/main 2> /dev/null || status=$?
+test "$status" = 101
