@@ -13,7 +13,6 @@ awk -v folder="$work" '
 
 for example in "$work"/example_*.stet; do
   release < "$example"
-  if grep -i warning "$work/said"; then exit 1; fi
   prints "$(cat "${example%.stet}.txt")"
 done
 

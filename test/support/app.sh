@@ -14,13 +14,19 @@ passes() {
   fi
 }
 
-# Proves and releases the program on standard input, without the proofs that an earlier one saved.
-# Any arguments go to `stet prove`.
+passes_without_warning() {
+  passes "$@"
+  if grep -i warning "$work/said"; then exit 1; fi
+}
+
+# Checks, proves and releases the program on standard input, without the proofs that an earlier one
+# saved. Any arguments go to `stet prove`.
 release() {
   rm -rf proofs out
   cat > src/main.stet
-  passes prove "$@"
-  passes release
+  passes_without_warning check
+  passes_without_warning prove "$@"
+  passes_without_warning release
 }
 
 prints() {
