@@ -207,7 +207,8 @@ A *position* is a place where the densest rung has a note. The rules go by the p
 
 **Panics and endless loops**
 - Every call ends, and no index or sum in the package's own code goes out of range.
-- `grow` never panics, and neither does `swung` on a rung, a step or a swung version of one. Nor do `rung`, `rungs`, `course` and a course's own calls, on a ladder of up to a billion rungs. Beyond that they panic if a difficulty doesn't fit in 64 bits, which is the one call of `panic` that `stet add` reports.
+- `grow` never panics, and neither does `swung` on a rung, a step or a swung version of one. Nor do `rung`, `rungs`, `course` and a course's own calls, on a ladder of up to a billion rungs. Beyond that they panic if a difficulty doesn't fit in 64 bits.
+- `swung` panics exactly when `rhythm.is_within_bar()` is false. That and the difficulty are the two calls of `panic` that `stet add` reports.
 - Nothing is proved about time, memory or stack. A minimum or a number of beats that needs more memory than you have stops the program.
 
 ## What's only tested

@@ -4,10 +4,10 @@ part of notes
 
 // Returns the rhythm with swing, in three times as many ticks, or none if those don't fit in an
 // Int. A beat stays as it is if it has a tuplet, or if swing would leave a note or a rest that
-// begins in it shorter than the minimum.
+// begins in it shorter than the minimum. It panics unless the rhythm `is_within_bar`.
 pub fn Rhythm.swung(self) -> Rhythm? {
-  require @is_within_bar()
-  claim never panics
+  claim never panics except [outside_its_bar]
+  claim @is_within_bar()
   claim (result is none) == (3 * max(@ticks.per_bar, @ticks.per_whole) > Int.max_value())
   claim if result is some(swung) {
     swung.ticks.are_triple(@ticks) and swung.difficulty == @difficulty
@@ -21,9 +21,18 @@ pub fn Rhythm.swung(self) -> Rhythm? {
     }
   }
 
+  // A `require` would give each importer's call a `slow-guard` warning.
+  if not @is_within_bar() { outside_its_bar(self) }
+
   finer = try @ticks.tripled()
   swing = Swing { ticks: @ticks, straight: @straight_beats(finer.shortest) }
   Rhythm { notes: @notes.map(note => swing.note(note)), ticks: finer, difficulty: @difficulty }
+}
+
+fn outside_its_bar(rhythm: Rhythm) -> never {
+  proved require not rhythm.is_within_bar()
+
+  panic("can't swing a rhythm that has a negative number or a time outside its bar")
 }
 
 // Whether every time in the rhythm is inside its bar, and no note or rest runs backward. That's
