@@ -1,7 +1,7 @@
 # Notes
 
 ## Open questions about the spec
-- May swing go below the minimum? The swing ticket shrinks the second half of a beat, which would turn a sixteenth there into 1/24, under the default minimum of 1/16. It doesn't mention rule 2, which is also in SPEC.md, so that rule wins and such a beat stays straight. A bar of sixteenths therefore only swings with a minimum of 1/24 or less, and a bar of eighths in 4/4 with 1/12 or less.
+None.
 
 ## Rules that must always hold
 1. The notes and rests of a rhythm fill exactly one bar, with no gap and no overlap.
@@ -16,7 +16,7 @@
 10. Without ties or syncopation, no position has a note while a stronger one has none.
 11. With syncopation 0, no note in a grouped meter is held across a beat that README.md's rule for groups makes stronger than the note's own.
 12. Every beat that I gave as the start of a group is stronger than every beat that I didn't.
-13. A saved seed keeps its ladder from one version to the next. The exception is one from before `Meter.grouped` added accents, if I gave it four or more groups, or a group of four or more.
+13. A saved seed keeps its ladder from one version to the next. There are two exceptions. One is a seed from before `Meter.grouped` added accents, if I gave it four or more groups, or a group of four or more. The other is a seed from before subdivisions that aren't prime were given their levels, if my style has one, such as 4 or 6.
 14. Each step of a course is harder than the one before, and undoes nothing. It keeps every note, and a note that's early stays where it is.
 15. Every step of a course keeps rules 1, 2 and 4, as any rhythm does.
 16. A course ends exactly on its goal, and so do its lessons.

@@ -63,6 +63,10 @@ So `[4, 3]` has the depths `[0, 3, 2, 3, 1, 3, 3]`, and `[4, 4]` and `[2, 2, 2, 
 | `ties` | 25 | The percent chance that a split is tied over at first, which makes dotted rhythms. At 0, stronger positions always get their notes first. |
 | `rests` | 15 | The percent chance that a note stops early and leaves a rest, where there's room for one. |
 
+A subdivision that the minimum leaves no room for is never used, and isn't an error. Sextuplets in 4/4 need a minimum of 1/24 or less, so with the default minimum, `[6]` stops at the four beats.
+
+Some beats are never tied across on the second rung, even with `ties` at 100, such as the start of the three in 4+3. A tie needs a note that's one level weaker to come first, and a note that leads up to the tied beat has to wait for it. In 4+3, the only such note is the middle of the four, which does lead up to it.
+
 `grow` fails if the minimum is zero or longer than the bar, or if exact timings wouldn't fit in 64 bits. Its time and memory go by how many of the shortest notes fit in the bar. A million take about 0.3 s and 250 MB. If strangers choose the meter and style, limit that number, the number of beats and the length of `subdivisions`. `rungs()` builds every rung, which costs the square of that number, so give it `at_most` for a very fine ladder.
 
 ## Ladders and rhythms
@@ -76,6 +80,8 @@ So `[4, 3]` has the depths `[0, 3, 2, 3, 1, 3, 3]`, and `[4, 4]` and `[2, 2, 2, 
 | `rhythm.difficulty` | 2 for each note, 1 for each rest, n − 1 for each split into n between a note and its beat (the note's *effort*), and 3 for each level that a shift weakens a note. |
 
 `syncopation` is the percentage of notes that come early, out of those that have room to, and is 0 unless you give it. The first note never moves, and the densest rung has no room, so the trickiest rhythms are partway up the ladder. Syncopated rungs seldom come in order of difficulty, so use a course if you need that.
+
+A shift counts by its own ladder's positions, so with mixed subdivisions it may sound like a straight rhythm of another ladder. In 2/4 with `[2, 3]` and a minimum of 1/24, one ladder has `3/8 <1/8`, which scores 10 and doesn't swing. Another has `3/8 1/8`, which scores 5 and does.
 
 ## Courses
 A course leads up to a *goal*, which is a rung with any syncopation. Each step is harder than the one before, and makes one change to it. It adds the ladder's next note on that note's own place, or it brings one note early, to where the goal has it. Rests and difficulty follow the same rules as in a rung.
@@ -150,7 +156,9 @@ fn main() {
 
 Two kinds of beat stay as they are:
 - One with a tuplet, where a note begins, a rest begins or an early note has its own place at a point that halving the beat again and again never reaches.
-- One where swing would make a note or a rest shorter than the style's minimum. In 4/4, two eighths need a minimum of 1/12 or less to swing, and four sixteenths need 1/24.
+- One where swing would make a note or a rest shorter than the style's minimum.
+
+**The default minimum gives patchy swing in 4/4 and 6/8,** since no sixteenth may shrink. To swing sixteenths in either, set `shortest` to `Fraction(1, 24)`. For eighths alone in 4/4, use `Fraction(1, 12)`.
 
 The result is a rhythm with the same difficulty. It always has three times as many ticks in a bar, a beat and a whole note, so convert its times with its own `ticks`. `swung` returns none if those wouldn't fit in 64 bits.
 

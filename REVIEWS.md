@@ -1,4 +1,5 @@
 # Reviews
+The two bugs found at 1d6a809 and the warning noticed at 82db0b6 have been fixed. The owner has settled both reviews' questions, and the answers are in README.md and NOTES.md.
 
 ## 2027-01-08, at 1d6a809
 **Two bugs, each of which stops a program that imports the package from being released.** No wrong rhythm was found.
