@@ -187,6 +187,8 @@ fn grouped_depths(groups: [Positive]) -> List<Size> {
   for group, bar in bars {
     invariant depths.size == groups[..group].sum() and depths.size >= group
     invariant has_one_downbeat(depths) and every depth in depths { depth <= weakest }
+
+    // Each finished group is in its place, with its weakest beats at `weakest`.
     invariant every done in 0..group {
       holds_group(
         depths,
