@@ -24,6 +24,8 @@ None.
 18. With swing, whatever is on a beat stays there, and nothing moves earlier or into another beat.
 19. A beat is either swung as a whole or left exactly as it was. It's only left if it has a tuplet, or if swinging it would break rule 2.
 20. A swung rhythm has three times as many ticks in a bar, a beat and a whole note. There's none only if those wouldn't fit in 64 bits.
+21. A program that imports the package can be released, whether it uses one of the package's calls or all of them.
+22. README.md's examples work as shown in a new program, with no warning, from adding the package to running the release.
 
 ## Other rules that a user would notice
 - "Strong positions first" orders the cuts. Ties aside, each new note goes on the strongest position that's still free, and equally strong ones are taken in random order.

@@ -230,7 +230,9 @@ The first three are tried on hundreds of ladders, and most of the others on exam
 - The points that make up a difficulty.
 - A course's rests, difficulties and changes match those of a slow model, on hundreds of ladders.
 - Swing matches a slow model on hundreds of ladders. On those, the minimum holds back no beat that could have swung together with a later one.
-- Eight lessons from a course of 45,843 steps take under 10 seconds, and the three examples above print what's shown.
+- Eight lessons from a course of 45,843 steps take under 10 seconds.
+- Each of the three examples above is released as a new program with no warning, and prints what's shown.
+- A program that uses any one of the package's calls, or all of them, is released with no warning. slow/every_call.sh tests that, so run it after changing a claim or a proof. An importer proves claims again by stricter rules, and can fail where the package itself passes.
 - The same random numbers give the same ladder.
 - Fractions are in lowest terms, and rhythms print as shown.
 
