@@ -26,6 +26,15 @@ pub fn Rhythm.swung(self) -> Rhythm? {
 
   finer = try @ticks.tripled()
   swing = Swing { ticks: @ticks, straight: @straight_beats(finer.shortest) }
+
+  // Without this step, an importer's `stet prove` can give up before it looks inside `swung_time`.
+  prove every tick: Int {
+    @swung_time(tick, finer.shortest)
+      == finer_time(tick, @ticks.per_beat, not swing.straight.has(tick / @ticks.per_beat))
+  } by {
+    unfold @swung_time(tick, finer.shortest)
+  }
+
   Rhythm { notes: @notes.map(note => swing.note(note)), ticks: finer, difficulty: @difficulty }
 }
 
