@@ -69,3 +69,11 @@ test "a meter needs a downbeat that's its strongest beat" {
   expect Meter.accented([1, 2], 4) fails :weak_downbeat
   expect Meter.accented([2, 1, 2], 4) fails :weak_downbeat
 }
+
+test "a meter that's refused prints the reason" {
+  no_beats = "{Meter.grouped([], 4).depths}" catch problem { "{problem}" }
+  expect no_beats == "a meter needs at least one beat"
+
+  weak_downbeat = "{Meter.accented([2, 1, 2], 4).depths}" catch problem { "{problem}" }
+  expect weak_downbeat == "the first beat has to be stronger than all the others"
+}

@@ -59,3 +59,9 @@ test "a time is rescaled to the nearest unit, and the barline exactly" {
   expect [0, 1, 2, 3].map(tick => ticks.rescale(tick, 1000)) == [0, 333, 667, 1000]
   expect ticks.rescale(3, Int.max_value()) == Int.max_value()
 }
+
+test "a time that's halfway between two units goes to the even one" {
+  ticks = Ticks(Meter(4, 4), [2], Fraction(1, 16))
+  expect [0, 4, 8, 12, 16].map(tick => ticks.rescale(tick, 10)) == [0, 2, 5, 8, 10]
+  expect [0, 4, 8, 12, 16].map(tick => ticks.rescale(tick, 2)) == [0, 0, 1, 2, 2]
+}

@@ -1,7 +1,7 @@
 // Ladders, and random meters and styles, for the tests to share.
 
 import random { Rng }
-import rhythms { Fraction, Ladder, Meter, Percent, Positive, Style, Subdivision }
+import rhythms { Fraction, Ladder, Meter, Percent, Positive, Rhythm, Style, Subdivision }
 
 pub data Trial { meter: Meter, style: Style, ladder: Ladder }
 
@@ -11,6 +11,10 @@ pub const trials = 300
 pub fn ladder_of(meter: Meter = Meter(4, 4), style: Style = Style {}, seed: Int = 7) -> Ladder {
   var rng = random.new(seed)
   rhythms.grow(meter, edit rng, style)
+}
+
+pub fn rung(ladder: Ladder, note_count: Int, syncopation: Percent = 0) -> Rhythm {
+  ladder.rung(note_count, syncopation) else panic("no such rung")
 }
 
 pub fn any_meter(edit rng: Rng) -> Meter {

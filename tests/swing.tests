@@ -1,11 +1,7 @@
 // Examples of swing, through the calls that a user has.
 
-import rhythms { Fraction, Ladder, Meter, Note, Percent, Positive, Rhythm, Style, Subdivision }
-import ./helpers { ladder_of }
-
-fn rung(ladder: Ladder, note_count: Int, syncopation: Percent = 0) -> Rhythm {
-  ladder.rung(note_count, syncopation) else panic("no such rung")
-}
+import rhythms { Fraction, Meter, Note, Positive, Rhythm, Style, Subdivision }
+import ./helpers { ladder_of, rung }
 
 fn swung(rhythm: Rhythm) -> Rhythm { rhythm.swung() else panic("no swung version") }
 
@@ -73,6 +69,17 @@ test "an early note's own place can be a beat's only tuplet" {
   straight = rung(ladder_of(Meter(2, 4), style, seed: 33), 3, syncopation: 100)
   expect "{straight}" == "1/8 <1/4 <1/8"
   expect "{swung(straight)}" == "1/6 <5/24 <1/8"
+}
+
+test "a shift from a triplet doesn't swing, though a straight rhythm that sounds the same does" {
+  style = Style { subdivisions: [2, 3], shortest: Fraction(1, 24) }
+  shifted = rung(ladder_of(Meter(2, 4), style, seed: 2), 2, syncopation: 100)
+  expect "{shifted}" == "3/8 <1/8" and shifted.difficulty == 10
+  expect "{swung(shifted)}" == "3/8 <1/8"
+
+  straight = rung(ladder_of(Meter(2, 4), style, seed: 11), 2)
+  expect "{straight}" == "3/8 1/8" and straight.difficulty == 5
+  expect "{swung(straight)}" == "5/12 1/12"
 }
 
 test "there's no swung version if its ticks wouldn't fit in 64 bits" {
