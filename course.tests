@@ -1,7 +1,7 @@
 // Tries courses on random meters and styles. The examples are in tests/course.tests.
 
 import random
-import ./tests/helpers { trial_for, trials }
+import ./tests/helpers { course_of, rung, steps, trial_for, trials }
 
 data Request { ladder: Ladder, note_count: Int, syncopation: Percent, start: Int }
 
@@ -15,29 +15,18 @@ fn each_request() -> Request {
   Request { ladder, note_count, syncopation: each(40, 100), start }
 }
 
-fn Request.course(self) -> Course {
-  @ladder.course(@note_count, @syncopation, @start) else panic("no such course")
-}
-
-fn Course.all_steps(self) -> List<Step> {
-  List.filled_by(@size(), index => @step(index + 1) else panic("no such step"))
-}
-
-fn Ladder.notes_of(self, note_count: Int, syncopation: Percent = 0) -> List<Note> {
-  (@rung(note_count, syncopation) else panic("no such rung")).notes
-}
+fn Request.course(self) -> Course { course_of(@ladder, @note_count, @syncopation, @start) }
 
 fn own_tick(note: Note) -> Int { note.start + note.early }
 
 test "each step is harder, undoes nothing and fills the bar, and the last is the goal" {
   request = each_request()
-  steps = request.course().all_steps()
-  expect steps[0].rhythm == request.ladder.rung(request.start)
-  expect steps[steps.size - 1].rhythm
-    == request.ladder.rung(request.note_count, request.syncopation)
-  for index in 1..steps.size {
-    before = steps[index - 1].rhythm
-    rhythm = steps[index].rhythm
+  all = steps(request.course())
+  expect all[0].rhythm == request.ladder.rung(request.start)
+  expect all[all.size - 1].rhythm == request.ladder.rung(request.note_count, request.syncopation)
+  for index in 1..all.size {
+    before = all[index - 1].rhythm
+    rhythm = all[index].rhythm
     expect rhythm.difficulty > before.difficulty
     expect before.notes.all(note => rhythm.notes.any(kept => {
       own_tick(kept) == own_tick(note) and (note.early == 0 or kept.start == note.start)
@@ -85,13 +74,13 @@ fn Ladder.slow_rhythm(self, onsets: [Onset]) -> Rhythm {
 }
 
 fn Request.slow_steps(self) -> List<Step> {
-  goal = @ladder.notes_of(@note_count, @syncopation)
+  goal = rung(@ladder, @note_count, @syncopation).notes
   shifts = goal
     .filter(note => note.early > 0)
     .map(note => Onset { own_tick: own_tick(note), early: note.early })
 
-  var onsets = @ladder.notes_of(@start).map(note => Onset { own_tick: note.start, early: 0 })
-  var steps: List<Step> = [Step { number: 1, rhythm: @ladder.slow_rhythm(onsets), change: none }]
+  var onsets = rung(@ladder, @start).notes.map(note => Onset { own_tick: note.start, early: 0 })
+  var so_far: List<Step> = [Step { number: 1, rhythm: @ladder.slow_rhythm(onsets), change: none }]
   while onsets.size < goal.size or not shifts.all(shift => onsets.has(shift)) {
     is_behind = onsets.count(onset => onset.early > 0) < shifts.size * onsets.size / goal.size
     waiting = shifts.filter(shift => onsets.has(Onset { ..shift, early: 0 }))
@@ -101,27 +90,27 @@ fn Request.slow_steps(self) -> List<Step> {
       onsets[note] = shift
       Change { kind: :early, note }
     } else {
-      denser = @ladder.notes_of(onsets.size + 1)
+      denser = rung(@ladder, onsets.size + 1).notes
       note = denser.find_where(other => not onsets.any(onset => onset.own_tick == other.start))
         else panic("a denser rung has a new note")
       onsets.insert(note, Onset { own_tick: denser[note].start, early: 0 })
       Change { kind: :added, note }
     }
 
-    steps.push(Step { number: steps.size + 1, rhythm: @ladder.slow_rhythm(onsets), change })
+    so_far.push(Step { number: so_far.size + 1, rhythm: @ladder.slow_rhythm(onsets), change })
   }
 
-  steps
+  so_far
 }
 
 test "a course has the steps that its rules give, one at a time" {
   request = each_request()
-  expect request.course().all_steps() == request.slow_steps()
+  expect steps(request.course()) == request.slow_steps()
 }
 
 test "a step is found from its own difficulty, and the one before from a point less" {
   course = each_request().course()
-  for step in course.all_steps() {
+  for step in steps(course) {
     expect course.hardest_up_to(step.rhythm.difficulty) == step
     expect course.hardest_up_to(step.rhythm.difficulty - 1) == course.step(step.number - 1)
   }

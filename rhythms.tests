@@ -1,22 +1,16 @@
-import random
-import ./tests/helpers { Trial, each_mix, fine_trial, trial_for, trials }
+import ./tests/helpers { Trial, each_mix, fine_trial, ladder_of, rung, trial_for, trials }
 
 fn plain() -> Style { Style { ties: 0, rests: 0 } }
 
-fn ladder_of(meter: Meter, style: Style = plain(), seed: Int = 1) -> Ladder {
-  var rng = random.new(seed)
-  grow(meter, edit rng, style)
-}
-
 fn Ladder.shown(self, note_count: Int, syncopation: Percent = 0) -> Text {
-  "{@rung(note_count, syncopation) else panic("no such rung")}"
+  "{rung(self, note_count, syncopation)}"
 }
 
 fn Ladder.all_shown(self) -> List<Text> { @rungs().map(rhythm => "{rhythm}") }
 
 // The rung with its difficulty in front.
 fn Ladder.scored(self, note_count: Int, syncopation: Percent = 0) -> Text {
-  rhythm = @rung(note_count, syncopation) else panic("no such rung")
+  rhythm = rung(self, note_count, syncopation)
   "{rhythm.difficulty}: {rhythm}"
 }
 
@@ -27,13 +21,13 @@ fn variety(meter: Meter, style: Style, note_count: Int, syncopation: Percent = 0
 }
 
 test "strong positions get their notes first" {
-  ladder = ladder_of(Meter(4, 4), seed: each(0..10))
+  ladder = ladder_of(Meter(4, 4), plain(), seed: each(0..10))
   expect ladder.size() == 16
   expect ladder.shown(1) == "1"
   expect ladder.shown(2) == "1/2 1/2"
   expect ladder.shown(4) == "1/4 1/4 1/4 1/4"
   expect ladder.shown(8) == "1/8 1/8 1/8 1/8 1/8 1/8 1/8 1/8"
-  expect ladder_of(Meter.grouped([3, 2, 2], 8)).shown(3) == "3/8 1/4 1/4"
+  expect ladder_of(Meter.grouped([3, 2, 2], 8), plain(), seed: 1).shown(3) == "3/8 1/4 1/4"
 }
 
 test "equally strong positions come in random order" {
@@ -76,14 +70,14 @@ test "accents are taken as they're given, even for a long group" {
 }
 
 test "there's no rung below the first or above the last" {
-  ladder = ladder_of(Meter(2, 4))
+  ladder = ladder_of(Meter(2, 4), plain(), seed: 1)
   expect ladder.rung(each(Int.min_value(), -1, 0, 9, Int.max_value())) is none
 }
 
 test "a bar that can't be split has one rung" {
-  ladder = ladder_of(Meter(3, 4), Style { shortest: Fraction(1, 2) })
+  ladder = ladder_of(Meter(3, 4), Style { shortest: Fraction(1, 2) }, seed: 1)
   expect ladder.size() == 1 and ladder.shown(1) == "3/4"
-  expect ladder_of(Meter(1, 32)) fails :bar_too_short
+  expect ladder_of(Meter(1, 32), plain(), seed: 1) fails :bar_too_short
 }
 
 test "a tie holds a note across a stronger position" {
@@ -137,7 +131,7 @@ test "a note with no room ahead of it stays where it is" {
 }
 
 test "the amount is a share of the notes that can move, rounded up" {
-  ladder = ladder_of(Meter(5, 4), seed: each(0..5))
+  ladder = ladder_of(Meter(5, 4), plain(), seed: each(0..5))
   (amount, shifted) = each((0, 0), (1, 1), (25, 1), (26, 2), (50, 2), (75, 3), (76, 4), (100, 4))
   expect ladder.shown(5, amount).count("<") == shifted
 }
@@ -186,7 +180,7 @@ test "a beat that's split in 25 is five fives" (seed: Int) {
 fn note_counts(rhythms: [Rhythm]) -> List<Int> { rhythms.map(rhythm => rhythm.notes.size) }
 
 test "a shorter ladder takes even steps from the first rung to the last" {
-  ladder = ladder_of(Meter(2, 4))
+  ladder = ladder_of(Meter(2, 4), plain(), seed: 1)
   expect note_counts(ladder.rungs()) == [1, 2, 3, 4, 5, 6, 7, 8]
   expect note_counts(ladder.rungs(at_most: 9)) == [1, 2, 3, 4, 5, 6, 7, 8]
   expect note_counts(ladder.rungs(at_most: 4)) == [1, 3, 5, 8]
@@ -280,7 +274,7 @@ test "with any mix of subdivisions and no ties, strong positions get their notes
 
 // A Rhythm's fields are public, so a caller can put any numbers in them.
 test "a rhythm that a caller has edited still prints" {
-  var rhythm = ladder_of(Meter(2, 4)).rung(2) else panic("no such rung")
+  var rhythm = rung(ladder_of(Meter(2, 4), plain(), seed: 1), 2)
   rhythm.notes[0].length -= 6
   rhythm.notes[1].length = Int.min_value()
   expect "{rhythm}" == "-1/8 -576460752303423488"

@@ -1,30 +1,22 @@
 // Examples of courses, through the calls that a user has.
 
-import rhythms { Course, Fraction, Meter, Percent, Step, Style }
-import ./helpers { ladder_of }
+import rhythms { Fraction, Meter, Step, Style }
+import ./helpers { course_of, ladder_of, steps }
 
-fn course_to(note_count: Int, syncopation: Percent = 0, start: Int = 1) -> Course {
-  ladder_of().course(note_count, syncopation, start) else panic("no such course")
-}
+fn difficulties(chosen: [Step]) -> List<Int> { chosen.map(step => step.rhythm.difficulty) }
 
-fn steps(course: Course) -> List<Step> {
-  List.filled_by(course.size(), index => course.step(index + 1) else panic("no such step"))
-}
-
-fn difficulties(steps: [Step]) -> List<Int> { steps.map(step => step.rhythm.difficulty) }
-
-fn shown(steps: [Step]) -> List<Text> { steps.map(step => "{step.rhythm}") }
+fn shown(chosen: [Step]) -> List<Text> { chosen.map(step => "{step.rhythm}") }
 
 // Notes are counted from 1 here.
-fn changes(steps: [Step]) -> List<Text> {
-  steps.map(step => match step.change {
+fn changes(chosen: [Step]) -> List<Text> {
+  chosen.map(step => match step.change {
     some(change) => "{change.note + 1} {change.kind.name}"
     none => "none"
   })
 }
 
 test "each step adds a note or brings one early" {
-  all = steps(course_to(5, syncopation: 50))
+  all = steps(course_of(ladder_of(), 5, syncopation: 50))
   expect all.map(step => step.number) == [1, 2, 3, 4, 5, 6, 7]
   expect shown(all) == [
     "1",
@@ -41,12 +33,13 @@ test "each step adds a note or brings one early" {
 }
 
 test "there's no step before the first or after the last" {
-  expect course_to(5, syncopation: 50).step(each(Int.min_value(), -1, 0, 8, Int.max_value()))
+  expect course_of(ladder_of(), 5, syncopation: 50)
+      .step(each(Int.min_value(), -1, 0, 8, Int.max_value()))
     is none
 }
 
 test "rests come and change with the notes around them" {
-  all = steps(course_to(8, syncopation: 100))
+  all = steps(course_of(ladder_of(), 8, syncopation: 100))
   expect difficulties(all) == [2, 4, 6, 14, 17, 21, 24, 28, 30, 34, 38, 42, 50]
   expect shown([all[5], all[9], all[10], all[12]]) == [
     "5/16 <3/16 3/16 <5/16",
@@ -57,7 +50,7 @@ test "rests come and change with the notes around them" {
 }
 
 test "a late start catches up on its shifts, mildest first" {
-  all = steps(course_to(8, syncopation: 100, start: 6))
+  all = steps(course_of(ladder_of(), 8, syncopation: 100, start: 6))
   expect difficulties(all) == [14, 18, 22, 30, 33, 38, 42, 50]
   expect shown(all[..4]) == [
     "1/4 1/8 1/8 1/8 1/8 1/4",
@@ -71,21 +64,21 @@ test "a late start catches up on its shifts, mildest first" {
 }
 
 test "a course that starts with all of its notes only shifts them" {
-  all = steps(course_to(5, syncopation: 50, start: 5))
+  all = steps(course_of(ladder_of(), 5, syncopation: 50, start: 5))
   expect shown(all) == ["3/8 1/8 1/8 1/8 1/4", "3/8 1/8 1/16 <3/16 1/4", "3/8 1/8 1/16 <1/8 <5/16"]
   expect difficulties(all) == [12, 16, 24]
 }
 
 test "a course with no shifts is the ladder's own rungs" {
   rungs = ladder_of().rungs()
-  straight = steps(ladder_of().course(4) else panic("no such course"))
+  straight = steps(course_of(ladder_of(), 4))
   expect straight.map(step => step.rhythm) == rungs[..4]
   expect difficulties(straight) == [2, 4, 6, 9]
 
-  no_room = steps(course_to(16, syncopation: 100, start: 14))
+  no_room = steps(course_of(ladder_of(), 16, syncopation: 100, start: 14))
   expect no_room.map(step => step.rhythm) == rungs[13..]
   expect difficulties(no_room) == [45, 48, 52]
-  expect shown(steps(course_to(1))) == ["1"]
+  expect shown(steps(course_of(ladder_of(), 1))) == ["1"]
 }
 
 test "there's no course unless the start and the goal are rungs, in that order" {
@@ -97,7 +90,7 @@ test "there's no course unless the start and the goal are rungs, in that order" 
 test "a rest comes, changes and goes in an uneven meter with triplets" {
   style = Style { subdivisions: [2, 3], shortest: Fraction(1, 12), rests: 40 }
   ladder = ladder_of(Meter.grouped([3, 2], 4), style, seed: 3)
-  all = steps(ladder.course(5, syncopation: 100) else panic("no such course"))
+  all = steps(course_of(ladder, 5, syncopation: 100))
   expect shown(all) == [
     "3/4 (1/2)",
     "1/2 (1/4) 1/4 (1/4)",
@@ -112,14 +105,14 @@ test "a rest comes, changes and goes in an uneven meter with triplets" {
 }
 
 test "a difficulty gives the hardest step that isn't above it" {
-  course = course_to(5, syncopation: 50)
+  course = course_of(ladder_of(), 5, syncopation: 50)
   expect course.hardest_up_to(each(Int.min_value(), 0, 1)) is none
   (difficulty, number) = each((2, 1), (13, 3), (14, 4), (1000, 7), (Int.max_value(), 7))
   expect course.hardest_up_to(difficulty) == course.step(number)
 }
 
 test "lessons are the steps nearest to even aims" {
-  course = course_to(5, syncopation: 50)
+  course = course_of(ladder_of(), 5, syncopation: 50)
   expect difficulties(course.lessons(1)) == [24]
   expect difficulties(course.lessons(2)) == [2, 24]
   expect difficulties(course.lessons(3)) == [2, 14, 24]
@@ -127,20 +120,20 @@ test "lessons are the steps nearest to even aims" {
   expect difficulties(course.lessons(5)) == [2, 6, 14, 17, 24]
   expect difficulties(course.lessons(6)) == [2, 6, 14, 17, 20, 24]
 
-  longer = course_to(8, syncopation: 100)
+  longer = course_of(ladder_of(), 8, syncopation: 100)
   expect difficulties(longer.lessons(3)) == [2, 24, 50]
   expect difficulties(longer.lessons(5)) == [2, 14, 24, 38, 50]
 }
 
 test "enough lessons are every step" {
-  course = course_to(5, syncopation: 50)
+  course = course_of(ladder_of(), 5, syncopation: 50)
   expect course.lessons(each(7, 100, Int.max_value())) == steps(course)
-  expect course_to(1).lessons(3) == steps(course_to(1))
+  expect course_of(ladder_of(), 1).lessons(3) == steps(course_of(ladder_of(), 1))
 }
 
 test "a long course has its lessons" {
   ladder = ladder_of(style: Style { shortest: Fraction(1, 65536) }, seed: 3)
-  course = ladder.course(32_768, syncopation: 50) else panic("no such course")
+  course = course_of(ladder, 32_768, syncopation: 50)
   expect course.size() == 45_843
   lessons = course.lessons(8)
   expect lessons.size == 8

@@ -1,7 +1,10 @@
-// Ladders, and random meters and styles, for the tests to share.
+// What the tests share. It has ladders, calls that panic where the package would return none, and
+// random meters and styles.
 
 import random { Rng }
-import rhythms { Fraction, Ladder, Meter, Percent, Positive, Rhythm, Style, Subdivision }
+import rhythms {
+  Course, Fraction, Ladder, Meter, Percent, Positive, Rhythm, Step, Style, Subdivision,
+}
 
 pub data Trial { meter: Meter, style: Style, ladder: Ladder }
 
@@ -16,6 +19,21 @@ pub fn ladder_of(meter: Meter = Meter(4, 4), style: Style = Style {}, seed: Int 
 pub fn rung(ladder: Ladder, note_count: Int, syncopation: Percent = 0) -> Rhythm {
   ladder.rung(note_count, syncopation) else panic("no such rung")
 }
+
+pub fn course_of(
+  ladder: Ladder,
+  note_count: Int,
+  syncopation: Percent = 0,
+  start: Int = 1,
+) -> Course {
+  ladder.course(note_count, syncopation, start) else panic("no such course")
+}
+
+pub fn steps(course: Course) -> List<Step> {
+  List.filled_by(course.size(), index => course.step(index + 1) else panic("no such step"))
+}
+
+pub fn swung(rhythm: Rhythm) -> Rhythm { rhythm.swung() else panic("no swung version") }
 
 pub fn any_meter(edit rng: Rng) -> Meter {
   unit = [2, 3, 4, 8, 16][rng.below(5)]

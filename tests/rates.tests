@@ -1,19 +1,12 @@
 // Counts how often each random choice is made, over many seeds.
 
-import random
-import rhythms { Fraction, Ladder, Meter, Note, Percent, Style, Subdivision }
+import rhythms { Fraction, Ladder, Meter, Percent, Style, Subdivision }
+import ./helpers { ladder_of, rung }
 
 const seeds = 4000
 
 fn ladders(meter: Meter, style: Style) -> List<Ladder> {
-  List.filled_by(seeds, seed => {
-    var rng = random.new(seed)
-    rhythms.grow(meter, edit rng, style)
-  })
-}
-
-fn notes_of(ladder: Ladder, note_count: Int) -> List<Note> {
-  (ladder.rung(note_count) else panic("no such rung")).notes
+  List.filled_by(seeds, seed => ladder_of(meter, style, seed))
 }
 
 // Whether the hits are within four standard deviations of this chance. So they have to be exact for
@@ -37,7 +30,7 @@ test "a subdivision is as likely as its share of those in the list that fit" {
 
 test "notes leave rests at the rate that's asked for, whatever their neighbors do" {
   rests: Percent = each(0, 1, 15, 50, 80, 99, 100)
-  bars = ladders(Meter(4, 4), Style { rests, ties: 0 }).map(ladder => notes_of(ladder, 8))
+  bars = ladders(Meter(4, 4), Style { rests, ties: 0 }).map(ladder => rung(ladder, 8).notes)
   for note in 0..8 {
     expect is_about(bars.count(bar => bar[note].rest > 0), rests, 100)
   }
@@ -50,7 +43,7 @@ test "a beat, or the middle of one, is tied over at the rate that's asked for" {
   ties: Percent = each(0, 1, 25, 50, 80, 99, 100)
   style = Style { ties, rests: 0, shortest: Fraction(1, 8) }
   grown = ladders(each(Meter(2, 4), Meter(1, 2)), style)
-  expect is_about(grown.count(ladder => notes_of(ladder, 2)[0].length == 3), ties, 100)
+  expect is_about(grown.count(ladder => rung(ladder, 2).notes[0].length == 3), ties, 100)
 }
 
 // Whether the tick after this one gets its note on an earlier rung than this one does.

@@ -2,7 +2,7 @@
 
 import random
 import rhythms { Fraction, Meter, Rhythm, Style, Subdivision }
-import ./helpers { Trial, any_meter, any_style, each_mix, trial_for, trials }
+import ./helpers { Trial, any_meter, any_style, each_mix, ladder_of, rung, trial_for, trials }
 
 fn onsets(rhythm: Rhythm) -> List<Int> { rhythm.notes.map(note => note.start) }
 
@@ -128,8 +128,7 @@ fn can_sound_straight(struck: [Int], start: Int, end: Int) -> Bool {
 test "whatever the subdivisions, a listener hears no syncopation unless it's asked for" {
   subdivisions = [Subdivision(each(2..=12)), Subdivision(each(2..=12))]
   style = Style { subdivisions, shortest: Fraction(1, 96), ties: each(0, 50) }
-  var rng = random.new(each(0..3))
-  for rhythm in rhythms.grow(Meter(1, 4), edit rng, style).rungs() {
+  for rhythm in ladder_of(Meter(1, 4), style, seed: each(0..3)).rungs() {
     barline = rhythm.ticks.per_bar
     expect can_sound_straight(onsets(rhythm) + [barline], 0, barline)
   }
@@ -156,7 +155,7 @@ fn is_fully_split(rhythm: Rhythm, style: Style, start: Int, end: Int) -> Bool {
 
 test "every note starts and stops on an allowed subdivision" {
   Trial { meter, style, ladder } = trial_for(each(0..trials))
-  densest = ladder.rung(ladder.size()) else panic("a ladder has a last rung")
+  densest = rung(ladder, ladder.size())
   per_beat = densest.ticks.per_beat
   if is_shorter(Fraction(1, meter.unit), style.shortest) {
     expect onsets(densest).all(tick => tick % per_beat == 0)
@@ -175,9 +174,8 @@ test "every note starts and stops on an allowed subdivision" {
 test "subdivisions stay exact down to a thousandth of a beat" {
   most_parts = each(60, 128, 343, 1000)
   style = Style { subdivisions: each_mix(), shortest: Fraction(1, 4 * most_parts) }
-  var rng = random.new(most_parts)
-  ladder = rhythms.grow(Meter(1, 4), edit rng, style)
-  densest = ladder.rung(ladder.size()) else panic("a ladder has a last rung")
+  ladder = ladder_of(Meter(1, 4), style, seed: most_parts)
+  densest = rung(ladder, ladder.size())
   expect is_fully_split(densest, style, 0, densest.ticks.per_beat)
 }
 

@@ -1,9 +1,7 @@
 // Examples of swing, through the calls that a user has.
 
 import rhythms { Fraction, Meter, Note, Positive, Rhythm, Style, Subdivision }
-import ./helpers { ladder_of, rung }
-
-fn swung(rhythm: Rhythm) -> Rhythm { rhythm.swung() else panic("no swung version") }
+import ./helpers { course_of, ladder_of, rung, swung }
 
 test "swung eighths are long and short, in three times as many ticks" {
   straight = rung(ladder_of(), 6)
@@ -33,7 +31,7 @@ test "an early note is still early" {
 }
 
 test "a step of a course swings as a rung does" {
-  course = ladder_of().course(5, syncopation: 50) else panic("no such course")
+  course = course_of(ladder_of(), 5, syncopation: 50)
   step = course.step(5) else panic("no such step")
   expect "{step.rhythm}" == "3/8 1/8 3/16 <5/16"
   expect "{swung(step.rhythm)}" == "5/12 1/12 5/24 <7/24"

@@ -2,7 +2,7 @@
 
 import random
 import rhythms { Fraction, Rhythm, Style }
-import ./helpers { any_meter, any_style, trials }
+import ./helpers { any_meter, any_style, course_of, swung, trials }
 
 data Sample { rhythm: Rhythm, minimum: Fraction }
 
@@ -14,15 +14,13 @@ fn each_batch() -> List<Sample> {
   if each(false, true) { style = Style { ..style, subdivisions: [2] } }
 
   ladder = rhythms.grow(meter, edit rng, style)
-  course = ladder.course(rng.between(1, ladder.size()), 100) else panic("no such course")
+  course = course_of(ladder, rng.between(1, ladder.size()), 100)
   straight = ladder.rungs(at_most: 8)
     + ladder.rungs(60, at_most: 8)
     + course.lessons(4).map(step => step.rhythm)
 
   (straight + straight.map(swung)).map(rhythm => Sample { rhythm, minimum: style.shortest })
 }
-
-fn swung(rhythm: Rhythm) -> Rhythm { rhythm.swung() else panic("no swung version") }
 
 // Where each note and each rest begins, and then where the last one ends.
 fn edges(rhythm: Rhythm) -> List<Int> {
