@@ -4,6 +4,11 @@
 
 import ./tests/helpers { Trial, each_mix, fine_trial, trial_for, trials }
 
+// These let the slow model in tests/course_rules.tests see inside a ladder.
+pub type TreePosition = tree.Position
+pub fn positions_of(ladder: Ladder) -> [TreePosition] { ladder.tree.positions }
+pub fn is_detached(ladder: Ladder, home: Size) -> Bool { ladder.is_detached[home] }
+
 // The other tests here trust the tree's depths, so this one checks them.
 test "a position is as weak as its beat, or one level weaker for each split above it" {
   Trial { meter, style, ladder } = fine_trial(each(0..12), each_mix(), ties: 0)

@@ -1,7 +1,8 @@
-// Tries courses on random meters and styles. The examples are in tests/course.tests.
+// Tries courses on random meters and styles. The examples are in course.tests.
 
 import random
-import ./tests/helpers { course_of, rung, steps, trial_for, trials }
+import rhythms { Change, Course, Ladder, Note, Percent, Rhythm, Step, is_detached, positions_of }
+import ./helpers { course_of, rung, steps, trial_for, trials }
 
 data Request { ladder: Ladder, note_count: Int, syncopation: Percent, start: Int }
 
@@ -50,8 +51,8 @@ test "each step is harder, undoes nothing and fills the bar, and the last is the
 
 data Onset { own_tick: Int, early: Int }
 
-fn Ladder.position_at(self, tick: Int) -> Position {
-  @tree.positions.first_where(position => position.tick == tick) else panic("not a position")
+fn Ladder.position_at(self, tick: Int) -> rhythms.TreePosition {
+  positions_of(self).first_where(position => position.tick == tick) else panic("not a position")
 }
 
 fn Ladder.levels_weakened(self, onset: Onset) -> Int {
@@ -59,18 +60,20 @@ fn Ladder.levels_weakened(self, onset: Onset) -> Int {
 }
 
 fn Ladder.slow_rhythm(self, onsets: [Onset]) -> Rhythm {
+  ticks = rung(self, 1).ticks
   var notes = List<Note>(), difficulty = 0
   for index, onset in onsets {
     start = onset.own_tick - onset.early
-    end = onsets.get(index + 1).map(next => next.own_tick - next.early) else @tree.ticks.per_bar
-    home = @tree.positions.count(position => position.tick < onset.own_tick)
-    covered = @tree.positions.filter(position => @is_detached[home] and start < position.tick < end)
+    end = onsets.get(index + 1).map(next => next.own_tick - next.early) else ticks.per_bar
+    home = positions_of(self).count(position => position.tick < onset.own_tick)
+    covered =
+      positions_of(self).filter(position => is_detached(self, home) and start < position.tick < end)
     stop = covered.min_by(position => (position.depth, -position.tick))?.tick else end
     notes.push(Note { start, length: stop - start, rest: end - stop, early: onset.early })
     difficulty += 2 + Int(stop < end) + @position_at(start).effort + 3 * @levels_weakened(onset)
   }
 
-  Rhythm { notes, ticks: @tree.ticks, difficulty }
+  Rhythm { notes, ticks, difficulty }
 }
 
 fn Request.slow_steps(self) -> List<Step> {

@@ -1,4 +1,4 @@
-// Tries the rules in NOTES.md on random meters and styles, through the calls that a user has.
+// Tries ladders on random meters and styles. The examples are in ladder.tests.
 
 import random
 import rhythms { Fraction, Meter, Rhythm, Style, Subdivision }
