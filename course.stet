@@ -10,12 +10,15 @@ pub data Step {
   change: Change?,
 }
 
+// `note` is an index into the step's notes, so it counts from 0 at the left.
+pub data Change { kind: ChangeKind, note: Size }
+
 // A step's rhythm is only built when it's asked for, since all of them together would cost the
 // square of the goal's size.
 pub type Course {
   goal: Goal,
   // The changes from an empty bar to the goal. The first `start` of them make the first step.
-  changes: List<Change>,
+  changes: List<PlannedChange>,
   start: Positive,
   // Each step's difficulty, so that a search needn't build any rhythms.
   difficulties: List<Int>,
@@ -81,12 +84,13 @@ pub fn Course.step(self, number: Int) -> Step? {
   for done, change in made {
     invariant places == @goal.places(made[..done])
 
-    places[change.note] = @goal.place(change)
+    places[change.goal_note] = @goal.place(change)
   }
 
-  // A change refers to a note of the goal, and this step may lack some of those to its left.
+  // This step may lack some of the goal's notes to the left of the one that changed.
   latest = made[made.size - 1]
-  change = Change { ..latest, note: places[..latest.note].count(place => place is not none) }
+  note = places[..latest.goal_note].count(place => place is not none)
+  change = Change { kind: latest.kind, note }
   proof downbeat_has_its_place(self, made.size)
   Step { number, rhythm: @goal.rhythm(places), change: if number > 1 { change } else { none } }
 }
@@ -148,12 +152,12 @@ fn Goal.weakening(self) -> List<Size> {
 }
 
 // The position where a change puts its note.
-fn Goal.place(self, change: Change) -> Size {
-  require change.note < @homes.size
+fn Goal.place(self, change: PlannedChange) -> Size {
+  require change.goal_note < @homes.size
 
   match change.kind {
-    :added => @homes[change.note]
-    :early => @starts[change.note]
+    :added => @homes[change.goal_note]
+    :early => @starts[change.goal_note]
   }
 }
 
@@ -185,7 +189,7 @@ fn Goal.rhythm(self, places: [Size?]) -> Rhythm {
 
 // Returns the difficulty after each change. It only scores the notes that the change can affect,
 // which are its own and the one before, whose rest it may take away.
-fn Goal.difficulties(self, changes: [Change]) -> List<Int> {
+fn Goal.difficulties(self, changes: [PlannedChange]) -> List<Int> {
   proved require @has_notes_of(changes)
   claim never panics except [too_large_to_score]
   claim result.size == changes.size
@@ -196,10 +200,10 @@ fn Goal.difficulties(self, changes: [Change]) -> List<Int> {
     invariant places == @places(changes[..done]) and difficulty == @total(places)
     invariant difficulties.size == done
 
-    proof change_is_local(self, places, change.note, @place(change))
-    before = @points_of(places, change.note - 1) + @points_of(places, change.note)
-    places[change.note] = @place(change)
-    after = @points_of(places, change.note - 1) + @points_of(places, change.note)
+    proof change_is_local(self, places, change.goal_note, @place(change))
+    before = @points_of(places, change.goal_note - 1) + @points_of(places, change.goal_note)
+    places[change.goal_note] = @place(change)
+    after = @points_of(places, change.goal_note - 1) + @points_of(places, change.goal_note)
     proof total_is_bounded(self, places)
     difficulty = difficulty.checked_add(after - before) else too_large_to_score(@ladder.size())
     difficulties.push(difficulty)

@@ -2,21 +2,25 @@
 
 part of rhythms
 
-spec fn Goal.is_reached_by(self, changes: [Change], start: Int) -> Bool {
+spec fn Goal.is_reached_by(self, changes: [PlannedChange], start: Int) -> Bool {
   schedule.is_plan(changes, @arrivals(), @weakening(), start)
 }
 
-spec fn Goal.has_notes_of(self, changes: [Change]) -> Bool {
-  every change in changes { change.note < @homes.size }
+spec fn Goal.has_notes_of(self, changes: [PlannedChange]) -> Bool {
+  every change in changes { change.goal_note < @homes.size }
 }
 
 // Where each of the goal's notes is struck after these changes, if it has been added.
-spec fn Goal.places(self, changes: [Change]) -> [Size?] {
+spec fn Goal.places(self, changes: [PlannedChange]) -> [Size?] {
   claim @allows(result)
 
   latest = changes.last() else return @homes.map(_ => none)
   before = @places(changes[..changes.size - 1])
-  if latest.note < @homes.size { before.with_item_at(latest.note, @place(latest)) } else { before }
+  if latest.goal_note < @homes.size {
+    before.with_item_at(latest.goal_note, @place(latest))
+  } else {
+    before
+  }
 }
 
 // Whether each note that has a place is at its home, or where the goal has it.
@@ -72,6 +76,19 @@ spec fn Course.is_step(self, step: Step) -> Bool {
   @goal.ladder.strikes(step.rhythm, @goal.homes_in(places), @goal.starts_in(places))
     and (step.change is none) == (step.number == 1)
     and if step.change is some(change) {
-      change.kind == latest.kind and change.note == placed(places, latest.note).size
+      change.kind == latest.kind and change.note == placed(places, latest.goal_note).size
     }
+}
+
+// Whether the change's note is new and on its own place, or was there and now comes early, and
+// every other note is struck as it was before.
+internal spec fn Change.is_all_that_differs(self, before: Rhythm, after: Rhythm) -> Bool {
+  note = after.notes.get(@note) else return false
+  onsets = after.notes.map(other => (other.start, other.early))
+  onsets_before = before.notes.map(other => (other.start, other.early))
+  match @kind {
+    :added => note.early == 0 and onsets_before == onsets.without(@note)
+    :early =>
+      note.early > 0 and onsets_before == onsets.with_item_at(@note, (note.start + note.early, 0))
+  }
 }

@@ -3,7 +3,6 @@
 part swing, swing_terms, proofs/swing
 
 import ./meter { Meter, Positive }
-import ./schedule { Change }
 import ./timing { Ticks, fraction_text }
 import ./tree { Position }
 
@@ -90,17 +89,4 @@ internal spec fn Rhythm.strikes_strongest(self, positions: [Position]) -> Bool {
 
 internal spec fn Rhythm.strikes(self, position: Position) -> Bool {
   any note in @notes { note.start == position.tick }
-}
-
-// Whether the change's note is new and on its own place, or was there and now comes early, and
-// every other note is struck as it was before.
-internal spec fn Rhythm.differs_only_by(self, change: Change, before: Rhythm) -> Bool {
-  note = @notes.get(change.note) else return false
-  onsets = @notes.map(other => (other.start, other.early))
-  onsets_before = before.notes.map(other => (other.start, other.early))
-  match change.kind {
-    :added => note.early == 0 and onsets_before == onsets.without(change.note)
-    :early => note.early > 0
-      and onsets_before == onsets.with_item_at(change.note, (note.start + note.early, 0))
-  }
 }

@@ -283,7 +283,7 @@ pub proof fn each_step_is_harder_and_undoes_nothing(course: Course, number: Posi
 // A step's change is all that's new in its onsets.
 pub proof fn each_step_makes_one_change(course: Course, number: Positive) {
   claim if course.step(number - 1) is some(before) and course.step(number) is some(after) {
-    after.change is some(change) and after.rhythm.differs_only_by(change, before.rhythm)
+    after.change is some(change) and change.is_all_that_differs(before.rhythm, after.rhythm)
   }
 
   rhythms.step_makes_its_change(course, number)

@@ -20,12 +20,11 @@ import ./lessons
 import ./meter
 import ./notes
 import ./order
-import ./schedule
+import ./schedule { PlannedChange }
 import ./syncopation { Push, anticipate, choose_pushes, more_keeps_every_move, notes_with_room }
 import ./timing
 import ./tree { Position, Tree, follows_meter, hides_only_weaker_beats }
 
-pub type Change = schedule.Change
 pub type ChangeKind = schedule.ChangeKind
 pub type Percent = chance.Percent
 pub type Meter = meter.Meter

@@ -6,30 +6,30 @@ import ./order { has_every_position, is_order_of }
 
 pub type ChangeKind = added | early
 
-// `note` is an index into a rhythm's notes, so it counts from 0 at the left.
-pub data Change { kind: ChangeKind, note: Size }
+// `goal_note` is an index into the goal's notes, whether or not those to its left have been added.
+pub data PlannedChange { kind: ChangeKind, goal_note: Size }
 
-// Returns the changes that lead from an empty bar to the goal, whose notes they refer to. The notes
-// are added in the order of `arrivals`, and none is shifted until there are `start` of them.
+// Returns the changes that lead from an empty bar to the goal. Its notes are added in the order of
+// `arrivals`, and none is shifted until there are `start` of them.
 // `weakening` has the levels by which the goal weakens each note, which is 0 unless it's early.
-pub fn plan(arrivals: [Size], weakening: [Size], start: Int) -> List<Change> {
+pub fn plan(arrivals: [Size], weakening: [Size], start: Int) -> List<PlannedChange> {
   proved require is_order_of(arrivals, weakening.size) and 1 <= start <= arrivals.size
   claim is_plan(result, arrivals, weakening, start)
 
   shift_count = weakening.count(levels => levels > 0)
-  var changes = List<Change>(), waiting = Heap<Waiting>(), shifts_made = 0
+  var changes = List<PlannedChange>(), waiting = Heap<Waiting>(), shifts_made = 0
   for turn, note in arrivals {
     invariant follows_rule(changes, arrivals, weakening, start)
     invariant made(changes, :added) == turn and made(changes, :early) == shifts_made
     invariant changes.size == turn + shifts_made
     invariant shifts_made + waiting.size == arrivals[..turn].count(other => weakening[other] > 0)
-    invariant every change in changes { arrivals[..turn].has(change.note) }
+    invariant every change in changes { arrivals[..turn].has(change.goal_note) }
     invariant every other in arrivals[..turn] { is_made(changes, :added, other) }
     invariant is_heap(waiting.items(), goes_first)
       and are_waiting(waiting.items(), changes, weakening)
     invariant turn < start or waiting.size == 0 or shifts_made >= shift_count * turn / arrivals.size
 
-    changes.push(Change { kind: :added, note })
+    changes.push(PlannedChange { kind: :added, goal_note: note })
     if weakening[note] > 0 {
       waiting.push(Waiting { levels: weakening[note], note }, goes_first)
     }
@@ -43,13 +43,13 @@ pub fn plan(arrivals: [Size], weakening: [Size], start: Int) -> List<Change> {
       invariant changes.size == turn + 1 + shifts_made
       invariant shifts_made + waiting.size
         == arrivals[..turn + 1].count(other => weakening[other] > 0)
-      invariant every change in changes { arrivals[..turn + 1].has(change.note) }
+      invariant every change in changes { arrivals[..turn + 1].has(change.goal_note) }
       invariant every other in arrivals[..turn + 1] { is_made(changes, :added, other) }
       invariant is_heap(waiting.items(), goes_first)
         and are_waiting(waiting.items(), changes, weakening)
 
       mildest = waiting.pop(goes_first) else break
-      changes.push(Change { kind: :early, note: mildest.note })
+      changes.push(PlannedChange { kind: :early, goal_note: mildest.note })
       shifts_made += 1
     }
   }
@@ -68,7 +68,12 @@ type Waiting { levels: Size, note: Size }
 fn goes_first(a: Waiting, b: Waiting) -> Bool { (a.levels, a.note) < (b.levels, b.note) }
 
 // Whether the changes follow the rule, and go on until every note is where the goal has it.
-pub spec fn is_plan(changes: [Change], arrivals: [Size], weakening: [Size], start: Int) -> Bool {
+pub spec fn is_plan(
+  changes: [PlannedChange],
+  arrivals: [Size],
+  weakening: [Size],
+  start: Int,
+) -> Bool {
   follows_rule(changes, arrivals, weakening, start)
     and changes.size == weakening.size + weakening.count(levels => levels > 0)
     and every note, levels in weakening {
@@ -77,7 +82,7 @@ pub spec fn is_plan(changes: [Change], arrivals: [Size], weakening: [Size], star
 }
 
 pub spec fn follows_rule(
-  changes: [Change],
+  changes: [PlannedChange],
   arrivals: [Size],
   weakening: [Size],
   start: Int,
@@ -90,8 +95,8 @@ pub spec fn follows_rule(
 
 // The rule for which change comes after those that are `done`.
 pub spec fn is_next(
-  change: Change,
-  done: [Change],
+  change: PlannedChange,
+  done: [PlannedChange],
   arrivals: [Size],
   weakening: [Size],
   start: Int,
@@ -104,28 +109,28 @@ pub spec fn is_next(
       and made(done, :early) < due
       and any note in 0..weakening.size { is_waiting(note, done, weakening) } {
     change.kind is :early
-      and is_waiting(change.note, done, weakening)
+      and is_waiting(change.goal_note, done, weakening)
       and every other, levels in weakening {
         if is_waiting(other, done, weakening) {
-          (weakening[change.note], change.note) <= (levels, other)
+          (weakening[change.goal_note], change.goal_note) <= (levels, other)
         }
       }
   } else {
-    change.kind is :added and arrivals.get(notes) == change.note
+    change.kind is :added and arrivals.get(notes) == change.goal_note
   }
 }
 
-pub spec fn is_waiting(note: Int, done: [Change], weakening: [Size]) -> Bool {
+pub spec fn is_waiting(note: Int, done: [PlannedChange], weakening: [Size]) -> Bool {
   0 <= note < weakening.size
     and weakening[note] > 0
     and is_made(done, :added, note)
     and not is_made(done, :early, note)
 }
 
-pub spec fn is_made(done: [Change], kind: ChangeKind, note: Int) -> Bool {
-  any change in done { change.kind == kind and change.note == note }
+pub spec fn is_made(done: [PlannedChange], kind: ChangeKind, note: Int) -> Bool {
+  any change in done { change.kind == kind and change.goal_note == note }
 }
 
-pub spec fn made(done: [Change], kind: ChangeKind) -> Int {
+pub spec fn made(done: [PlannedChange], kind: ChangeKind) -> Int {
   done.count(change => change.kind == kind)
 }

@@ -1,8 +1,8 @@
 // A note that's added is shown by its index, and one that comes early by < and its index.
 fn shown(arrivals: [Size], weakening: [Size], start: Int = 1) -> Text {
   words = plan(arrivals, weakening, start).map(change => match change.kind {
-    :added => "{change.note}"
-    :early => "<{change.note}"
+    :added => "{change.goal_note}"
+    :early => "<{change.goal_note}"
   })
 
   words.join(" ")

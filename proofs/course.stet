@@ -100,7 +100,7 @@ proof fn change_is_local(goal: Goal, places: [Size?], note: Int, place: Size) {
 }
 
 // A note is where the goal has it once it's been shifted, and at home between its two changes.
-proof fn places_so_far(goal: Goal, changes: [Change], start: Int, count: Int) {
+proof fn places_so_far(goal: Goal, changes: [PlannedChange], start: Int, count: Int) {
   spec done = changes[..count]
 
   require goal.is_reached_by(changes, start), 0 <= count <= changes.size
@@ -121,18 +121,19 @@ proof fn places_so_far(goal: Goal, changes: [Change], start: Int, count: Int) {
 }
 
 // A change adds a note that has no place, or moves one from its home.
-proof fn change_undoes_nothing(goal: Goal, changes: [Change], start: Int, index: Int) {
+proof fn change_undoes_nothing(goal: Goal, changes: [PlannedChange], start: Int, index: Int) {
   spec change = changes[index]
   spec before = goal.places(changes[..index])
 
   require goal.is_reached_by(changes, start), 0 <= index < changes.size
 
-  claim change.note < goal.homes.size
-  claim goal.places(changes[..index + 1]) == before.with_item_at(change.note, goal.place(change))
+  claim change.goal_note < goal.homes.size
+  claim goal.places(changes[..index + 1])
+    == before.with_item_at(change.goal_note, goal.place(change))
   claim match change.kind {
-    :added => before[change.note] is none
-    :early => before[change.note] == goal.homes[change.note]
-      and goal.starts[change.note] < goal.homes[change.note]
+    :added => before[change.goal_note] is none
+    :early => before[change.goal_note] == goal.homes[change.goal_note]
+      and goal.starts[change.goal_note] < goal.homes[change.goal_note]
   }
 
   places_so_far(goal, changes, start, index)
@@ -153,7 +154,7 @@ proof fn change_adds_points(goal: Goal, places: [Size?], note: Int, place: Size)
     >= goal.ladder.tree.positions[goal.homes[note]].effort
 }
 
-proof fn totals_rise(goal: Goal, changes: [Change], start: Int, count: Int) {
+proof fn totals_rise(goal: Goal, changes: [PlannedChange], start: Int, count: Int) {
   require goal.is_reached_by(changes, start), 0 <= count <= changes.size
   decreases count
   claim every later in 0..=count {
@@ -166,7 +167,12 @@ proof fn totals_rise(goal: Goal, changes: [Change], start: Int, count: Int) {
     totals_rise(goal, changes, start, count - 1)
     change_undoes_nothing(goal, changes, start, count - 1)
     spec change = changes[count - 1]
-    change_adds_points(goal, goal.places(changes[..count - 1]), change.note, goal.place(change))
+    change_adds_points(
+      goal,
+      goal.places(changes[..count - 1]),
+      change.goal_note,
+      goal.place(change),
+    )
   }
 }
 

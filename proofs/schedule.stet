@@ -1,7 +1,7 @@
 part of schedule
 
 // Whether the queue has each waiting note once, and nothing else.
-spec fn are_waiting(queue: [Waiting], done: [Change], weakening: [Size]) -> Bool {
+spec fn are_waiting(queue: [Waiting], done: [PlannedChange], weakening: [Size]) -> Bool {
   queue.all_distinct(item => item.note)
     and (every item in queue {
       is_waiting(item.note, done, weakening) and item.levels == weakening[item.note]
@@ -46,7 +46,7 @@ proof fn arrivals_are_counted_once(arrivals: [Size], weakening: [Size], count: I
 
 // What the rule has done by any point of a plan.
 pub proof fn plan_so_far(
-  changes: [Change],
+  changes: [PlannedChange],
   arrivals: [Size],
   weakening: [Size],
   start: Int,
@@ -60,7 +60,7 @@ pub proof fn plan_so_far(
   decreases count
 
   claim min(count, start) <= notes <= arrivals.size and notes + made(done, :early) == count
-  claim every change in done { change.note < weakening.size }
+  claim every change in done { change.goal_note < weakening.size }
   claim every note in 0..weakening.size {
     is_made(done, :added, note) == any turn in 0..notes { arrivals[turn] == note }
   }
@@ -76,7 +76,7 @@ pub proof fn plan_so_far(
 }
 
 pub proof fn each_change_is_next(
-  changes: [Change],
+  changes: [PlannedChange],
   arrivals: [Size],
   weakening: [Size],
   start: Int,
@@ -92,14 +92,14 @@ pub proof fn each_change_is_next(
 }
 
 pub proof fn change_is_new(
-  changes: [Change],
+  changes: [PlannedChange],
   arrivals: [Size],
   weakening: [Size],
   start: Int,
   index: Int,
 ) {
   spec done = changes[..index]
-  spec note = changes[index].note
+  spec note = changes[index].goal_note
 
   require is_order_of(arrivals, weakening.size), follows_rule(changes, arrivals, weakening, start)
   require 0 <= index < changes.size

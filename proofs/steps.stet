@@ -48,30 +48,30 @@ proof fn step_sounds_its_places(course: Course, step: Step) {
 proof fn rhythms_differ_by_one_place(
   goal: Goal,
   places: [Size?],
-  change: Change,
+  change: PlannedChange,
   shown: Change,
   before: Rhythm,
   after: Rhythm,
 ) {
-  spec moved = places.with_item_at(change.note, goal.place(change))
+  spec moved = places.with_item_at(change.goal_note, goal.place(change))
 
-  require change.note < goal.homes.size, goal.sounds(places, before), goal.sounds(moved, after)
-  require shown.kind == change.kind, shown.note == placed(moved, change.note).size
+  require change.goal_note < goal.homes.size, goal.sounds(places, before), goal.sounds(moved, after)
+  require shown.kind == change.kind, shown.note == placed(moved, change.goal_note).size
   require match change.kind {
-    :added => places[change.note] is none
-    :early => places[change.note] == goal.homes[change.note]
-      and goal.starts[change.note] < goal.homes[change.note]
+    :added => places[change.goal_note] is none
+    :early => places[change.goal_note] == goal.homes[change.goal_note]
+      and goal.starts[change.goal_note] < goal.homes[change.goal_note]
   }
 
-  claim after.differs_only_by(shown, before)
+  claim shown.is_all_that_differs(before, after)
 
-  index_of_placed(moved, change.note, moved.size)
-  placing_one_more(places, change.note, goal.place(change), places.size)
+  index_of_placed(moved, change.goal_note, moved.size)
+  placing_one_more(places, change.goal_note, goal.place(change), places.size)
 }
 
 internal proof fn step_makes_its_change(course: Course, number: Positive) {
   claim if course.step(number - 1) is some(before) and course.step(number) is some(after) {
-    after.change is some(change) and after.rhythm.differs_only_by(change, before.rhythm)
+    after.change is some(change) and change.is_all_that_differs(before.rhythm, after.rhythm)
   }
 
   if course.step(number - 1) is some(before)
@@ -92,7 +92,7 @@ internal proof fn step_makes_its_change(course: Course, number: Positive) {
 }
 
 internal proof fn one_change_keeps_every_note(before: Rhythm, after: Rhythm, change: Change) {
-  require after.differs_only_by(change, before)
+  require change.is_all_that_differs(before, after)
   claim every note in before.notes {
     any kept in after.notes {
       kept.start + kept.early == note.start + note.early
