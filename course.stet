@@ -17,17 +17,17 @@ pub data Change { kind: ChangeKind, note: Size }
 // square of the goal's size.
 pub type Course {
   goal: Goal,
-  // The changes from an empty bar to the goal. The first `start` of them make the first step.
+  // The changes from an empty bar to the goal. The first step is made by `first_rung` of them.
   changes: List<PlannedChange>,
-  start: Positive,
+  first_rung: Positive,
   // Each step's difficulty, so that a search needn't build any rhythms.
   difficulties: List<Int>,
 }
-  claim 1 <= @start <= @goal.homes.size and @goal.is_reached_by(@changes, @start)
+  claim 1 <= @first_rung <= @goal.homes.size and @goal.is_reached_by(@changes, @first_rung)
   claim @goal.has_notes_of(@changes)
-  claim @difficulties.size == @changes.size - @start + 1 >= 1
+  claim @difficulties.size == @changes.size - @first_rung + 1 >= 1
   claim every index, difficulty in @difficulties {
-    difficulty == @goal.total(@goal.places(@changes[..@start + index]))
+    difficulty == @goal.total(@goal.struck_after(@changes[..@first_rung + index]))
   }
   claim lessons.is_rising(@difficulties)
 
@@ -45,7 +45,7 @@ pub fn Ladder.course(self, note_count: Int, syncopation: Percent = 0, start: Int
     identical(course.goal.ladder, self)
       and course.goal.homes == @onsets(note_count)
       and course.goal.starts == @starts(note_count, syncopation)
-      and course.start == start
+      and course.first_rung == start
   }
 
   if not (1 <= start <= note_count <= @size()) { return none }
@@ -56,7 +56,7 @@ pub fn Ladder.course(self, note_count: Int, syncopation: Percent = 0, start: Int
   proof schedule.plan_so_far(changes, goal.arrivals(), goal.weakening(), start, changes.size)
   difficulties = goal.difficulties(changes)
   prove lessons.is_rising(difficulties) by { totals_rise(goal, changes, start, changes.size) }
-  Course { goal, changes, start, difficulties: difficulties[start - 1..] }
+  Course { goal, changes, first_rung: start, difficulties: difficulties[start - 1..] }
 }
 
 // The number of steps.
@@ -79,20 +79,20 @@ pub fn Course.step(self, number: Int) -> Step? {
 
   if not (1 <= number <= @size()) { return none }
 
-  made = @changes[..@start + number - 1]
-  var places = List<Size?>.filled(@goal.homes.size, none)
+  made = @changes[..@first_rung + number - 1]
+  var struck_at = List<Size?>.filled(@goal.homes.size, none)
   for done, change in made {
-    invariant places == @goal.places(made[..done])
+    invariant struck_at == @goal.struck_after(made[..done])
 
-    places[change.goal_note] = @goal.place(change)
+    struck_at[change.goal_note] = @goal.destination(change)
   }
 
   // This step may lack some of the goal's notes to the left of the one that changed.
   latest = made[made.size - 1]
-  note = places[..latest.goal_note].count(place => place is not none)
+  note = struck_at[..latest.goal_note].count(at => at is not none)
   change = Change { kind: latest.kind, note }
-  proof downbeat_has_its_place(self, made.size)
-  Step { number, rhythm: @goal.rhythm(places), change: if number > 1 { change } else { none } }
+  proof downbeat_is_struck(self, made.size)
+  Step { number, rhythm: @goal.rhythm(struck_at), change: if number > 1 { change } else { none } }
 }
 
 // Returns this many steps, as evenly spaced in difficulty as they can be, or every step if there
@@ -152,7 +152,7 @@ fn Goal.weakening(self) -> List<Size> {
 }
 
 // The position where a change puts its note.
-fn Goal.place(self, change: PlannedChange) -> Size {
+fn Goal.destination(self, change: PlannedChange) -> Size {
   require change.goal_note < @homes.size
 
   match change.kind {
@@ -161,29 +161,30 @@ fn Goal.place(self, change: PlannedChange) -> Size {
   }
 }
 
-// The rhythm that strikes each of the goal's notes at its place, and leaves out those with none.
-fn Goal.rhythm(self, places: [Size?]) -> Rhythm {
-  proved require @allows(places) and places[0] is not none
+// The rhythm of one step. Here and below, `struck_at` has an item for each of the goal's notes.
+// It's the position where the step strikes that note, or none if the note hasn't been added yet.
+fn Goal.rhythm(self, struck_at: [Size?]) -> Rhythm {
+  proved require @allows(struck_at) and struck_at[0] is not none
   claim never panics except [too_large_to_score]
-  claim @ladder.strikes(result, @homes_in(places), @starts_in(places))
+  claim @ladder.is_rhythm_of(result, @homes_in(struck_at), @starts_in(struck_at))
   claim result.fills_bar() and result.has_nothing_too_short() and result.keeps_notes_apart()
-  claim result.difficulty == @total(places)
+  claim result.difficulty == @total(struck_at)
 
   var homes = List<Size>(), starts = List<Size>()
-  for note, place in places {
-    invariant homes.size == starts.size == placed(places, note).size
-    invariant every index, other in placed(places, note) {
-      homes[index] == @homes[other] and places[other] == some(starts[index])
+  for note, at in struck_at {
+    invariant homes.size == starts.size == struck_notes(struck_at, note).size
+    invariant every index, other in struck_notes(struck_at, note) {
+      homes[index] == @homes[other] and struck_at[other] == some(starts[index])
     }
 
-    start = place else continue
+    position = at else continue
     homes.push(@homes[note])
-    starts.push(start)
+    starts.push(position)
   }
 
-  prove homes == @homes_in(places) and starts == @starts_in(places)
-  proof placed_notes_can_be_struck(self, places)
-  proof score_is_the_total(self, places)
+  prove homes == @homes_in(struck_at) and starts == @starts_in(struck_at)
+  proof allowed_notes_can_be_struck(self, struck_at)
+  proof score_is_the_total(self, struck_at)
   @ladder.rhythm(homes, starts)
 }
 
@@ -193,18 +194,20 @@ fn Goal.difficulties(self, changes: [PlannedChange]) -> List<Int> {
   proved require @has_notes_of(changes)
   claim never panics except [too_large_to_score]
   claim result.size == changes.size
-  claim every index, difficulty in result { difficulty == @total(@places(changes[..index + 1])) }
+  claim every index, difficulty in result {
+    difficulty == @total(@struck_after(changes[..index + 1]))
+  }
 
-  var places = List<Size?>.filled(@homes.size, none), difficulty = 0, difficulties = List<Int>()
+  var struck_at = List<Size?>.filled(@homes.size, none), difficulty = 0, difficulties = List<Int>()
   for done, change in changes {
-    invariant places == @places(changes[..done]) and difficulty == @total(places)
+    invariant struck_at == @struck_after(changes[..done]) and difficulty == @total(struck_at)
     invariant difficulties.size == done
 
-    proof change_is_local(self, places, change.goal_note, @place(change))
-    before = @points_of(places, change.goal_note - 1) + @points_of(places, change.goal_note)
-    places[change.goal_note] = @place(change)
-    after = @points_of(places, change.goal_note - 1) + @points_of(places, change.goal_note)
-    proof total_is_bounded(self, places)
+    proof change_is_local(self, struck_at, change.goal_note, @destination(change))
+    before = @points_of(struck_at, change.goal_note - 1) + @points_of(struck_at, change.goal_note)
+    struck_at[change.goal_note] = @destination(change)
+    after = @points_of(struck_at, change.goal_note - 1) + @points_of(struck_at, change.goal_note)
+    proof total_is_bounded(self, struck_at)
     difficulty = difficulty.checked_add(after - before) else too_large_to_score(@ladder.size())
     difficulties.push(difficulty)
   }
@@ -212,16 +215,16 @@ fn Goal.difficulties(self, changes: [PlannedChange]) -> List<Int> {
   difficulties
 }
 
-// The points that one of the goal's notes earns, or 0 if it has no place. Only the goal's very next
+// The points that one of the goal's notes earns, or 0 if it isn't struck. Only the goal's very next
 // note can be close enough to leave it no room for a rest.
-fn Goal.points_of(self, places: [Size?], note: Int) -> Int {
-  proved require @allows(places) and note < places.size
-  claim result == @earned(places, note)
+fn Goal.points_of(self, struck_at: [Size?], note: Int) -> Int {
+  proved require @allows(struck_at) and note < struck_at.size
+  claim result == @earned(struck_at, note)
   claim 0 <= result <= 4 * (@ladder.size() + meter.deepest_beat)
 
   if note < 0 { return 0 }
-  start = places[note] else return 0
-  next = if note + 1 < places.size { places[note + 1] } else { none }
-  has_rest = @ladder.is_detached[@homes[note]] and start + 1 < (next else @ladder.size())
-  points(@ladder.tree.positions[@homes[note]], @ladder.tree.positions[start], has_rest)
+  position = struck_at[note] else return 0
+  next = if note + 1 < struck_at.size { struck_at[note + 1] } else { none }
+  has_rest = @ladder.is_detached[@homes[note]] and position + 1 < (next else @ladder.size())
+  points(@ladder.tree.positions[@homes[note]], @ladder.tree.positions[position], has_rest)
 }

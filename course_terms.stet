@@ -2,8 +2,8 @@
 
 part of rhythms
 
-spec fn Goal.is_reached_by(self, changes: [PlannedChange], start: Int) -> Bool {
-  schedule.is_plan(changes, @arrivals(), @weakening(), start)
+spec fn Goal.is_reached_by(self, changes: [PlannedChange], first_rung: Int) -> Bool {
+  schedule.is_plan(changes, @arrivals(), @weakening(), first_rung)
 }
 
 spec fn Goal.has_notes_of(self, changes: [PlannedChange]) -> Bool {
@@ -11,72 +11,73 @@ spec fn Goal.has_notes_of(self, changes: [PlannedChange]) -> Bool {
 }
 
 // Where each of the goal's notes is struck after these changes, if it has been added.
-spec fn Goal.places(self, changes: [PlannedChange]) -> [Size?] {
+spec fn Goal.struck_after(self, changes: [PlannedChange]) -> [Size?] {
   claim @allows(result)
 
   latest = changes.last() else return @homes.map(_ => none)
-  before = @places(changes[..changes.size - 1])
+  before = @struck_after(changes[..changes.size - 1])
   if latest.goal_note < @homes.size {
-    before.with_item_at(latest.goal_note, @place(latest))
+    before.with_item_at(latest.goal_note, @destination(latest))
   } else {
     before
   }
 }
 
-// Whether each note that has a place is at its home, or where the goal has it.
-spec fn Goal.allows(self, places: [Size?]) -> Bool {
-  places.size == @homes.size and every note, place in places {
-    if place is some(start) { start == @homes[note] or start == @starts[note] }
+// Whether each note that's struck is at its home, or where the goal has it.
+spec fn Goal.allows(self, struck_at: [Size?]) -> Bool {
+  struck_at.size == @homes.size and every note, at in struck_at {
+    if at is some(position) { position == @homes[note] or position == @starts[note] }
   }
 }
 
-// The notes before `end` that have a place, from left to right.
-spec fn placed(places: [Size?], end: Int) -> [Int] {
-  require 0 <= end <= places.size
+// The notes before `end` that are struck, from left to right.
+spec fn struck_notes(struck_at: [Size?], end: Int) -> [Int] {
+  require 0 <= end <= struck_at.size
   decreases end
-  claim result.size == places[..end].count(place => place is not none)
-  claim every note in result { 0 <= note < end and places[note] is not none }
+  claim result.size == struck_at[..end].count(at => at is not none)
+  claim every note in result { 0 <= note < end and struck_at[note] is not none }
   claim every later in 0..result.size {
     every earlier in 0..later { result[earlier] < result[later] }
   }
 
-  claim every note in 0..end { places[note] is none or result.has(note) }
+  claim every note in 0..end { struck_at[note] is none or result.has(note) }
 
   if end == 0 { return [] }
-  placed(places, end - 1) + if places[end - 1] is none { [] } else { [end - 1] }
+  struck_notes(struck_at, end - 1) + if struck_at[end - 1] is none { [] } else { [end - 1] }
 }
 
-spec fn Goal.homes_in(self, places: [Size?]) -> [Size] {
-  placed(places, places.size).map(note => @homes.get(note) else 0)
+spec fn Goal.homes_in(self, struck_at: [Size?]) -> [Size] {
+  struck_notes(struck_at, struck_at.size).map(note => @homes.get(note) else 0)
 }
 
-spec fn Goal.starts_in(self, places: [Size?]) -> [Size] {
-  placed(places, places.size).map(note => places[note] else 0)
+spec fn Goal.starts_in(self, struck_at: [Size?]) -> [Size] {
+  struck_notes(struck_at, struck_at.size).map(note => struck_at[note] else 0)
 }
 
-// The points for one note, and for any rest after it. A note that has no place earns none.
-spec fn Goal.earned(self, places: [Size?], note: Int) -> Int {
-  if not (0 <= note < places.size == @homes.size) { return 0 }
-  start = places[note] else return 0
-  is_followed = note + 1 < places.size and places[note + 1] is some(next) and next == start + 1
-  @ladder.points_for(@homes[note], start, start + 1 < @ladder.order.size and not is_followed)
+// The points for one note, and for any rest after it. A note that isn't struck earns none.
+spec fn Goal.earned(self, struck_at: [Size?], note: Int) -> Int {
+  if not (0 <= note < struck_at.size == @homes.size) { return 0 }
+  position = struck_at[note] else return 0
+  is_followed =
+    note + 1 < struck_at.size and struck_at[note + 1] is some(next) and next == position + 1
+  @ladder.points_for(@homes[note], position, position + 1 < @ladder.order.size and not is_followed)
 }
 
-// The difficulty of the notes that have a place.
-spec fn Goal.total(self, places: [Size?]) -> Int {
+// The difficulty of the notes that are struck.
+spec fn Goal.total(self, struck_at: [Size?]) -> Int {
   opaque
-  range_list(0, places.size).sum(note => @earned(places, note))
+  range_list(0, struck_at.size).sum(note => @earned(struck_at, note))
 }
 
 // Whether the step's rhythm and change are those that the changes up to its number make.
 spec fn Course.is_step(self, step: Step) -> Bool {
   if step.number > @size() { return false }
-  places = @goal.places(@changes[..@start + step.number - 1])
-  latest = @changes[@start + step.number - 2]
-  @goal.ladder.strikes(step.rhythm, @goal.homes_in(places), @goal.starts_in(places))
+  struck_at = @goal.struck_after(@changes[..@first_rung + step.number - 1])
+  latest = @changes[@first_rung + step.number - 2]
+  @goal.ladder.is_rhythm_of(step.rhythm, @goal.homes_in(struck_at), @goal.starts_in(struck_at))
     and (step.change is none) == (step.number == 1)
     and if step.change is some(change) {
-      change.kind == latest.kind and change.note == placed(places, latest.goal_note).size
+      change.kind == latest.kind and change.note == struck_notes(struck_at, latest.goal_note).size
     }
 }
 

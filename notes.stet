@@ -82,11 +82,11 @@ internal spec fn Note.crosses_stronger_beat(self, meter: Meter, per_beat: Int) -
 internal spec fn Rhythm.strikes_strongest(self, positions: [Position]) -> Bool {
   every weaker in positions {
     every stronger in positions {
-      if stronger.depth < weaker.depth and @strikes(weaker) { @strikes(stronger) }
+      if stronger.depth < weaker.depth and @has_note_at(weaker) { @has_note_at(stronger) }
     }
   }
 }
 
-internal spec fn Rhythm.strikes(self, position: Position) -> Bool {
+internal spec fn Rhythm.has_note_at(self, position: Position) -> Bool {
   any note in @notes { note.start == position.tick }
 }

@@ -149,7 +149,7 @@ pub fn Ladder.rung(self, note_count: Int, syncopation: Percent = 0) -> Rhythm? {
 fn Ladder.rhythm(self, homes: [Size], starts: [Size]) -> Rhythm {
   proved require @can_strike(homes, starts)
   claim never panics except [too_large_to_score]
-  claim @strikes(result, homes, starts)
+  claim @is_rhythm_of(result, homes, starts)
   claim result.fills_bar() and result.has_nothing_too_short() and result.keeps_notes_apart()
   claim result.is_within_bar()
   claim every index, note in result.notes { @belongs_at(note, homes[index]) and @is_on_grid(note) }
@@ -261,7 +261,7 @@ spec fn Ladder.can_strike(self, homes: [Size], starts: [Size]) -> Bool {
 }
 
 // Whether the rhythm has just these notes, with their rests and their score.
-spec fn Ladder.strikes(self, rhythm: Rhythm, homes: [Size], starts: [Size]) -> Bool {
+spec fn Ladder.is_rhythm_of(self, rhythm: Rhythm, homes: [Size], starts: [Size]) -> Bool {
   @can_strike(homes, starts)
     and rhythm.ticks == @tree.ticks
     and rhythm.difficulty == @score(homes, starts, homes.size)
@@ -286,5 +286,5 @@ spec fn Ladder.is_on_grid(self, note: Note) -> Bool {
     }
 }
 
-// Every place where a note may begin, for the claims in proved.stet.
+// Every position of the tree, for the claims in proved.stet.
 internal spec fn Ladder.positions(self) -> [Position] { @tree.positions }

@@ -10,16 +10,16 @@ pub type ChangeKind = added | early
 pub data PlannedChange { kind: ChangeKind, goal_note: Size }
 
 // Returns the changes that lead from an empty bar to the goal. Its notes are added in the order of
-// `arrivals`, and none is shifted until there are `start` of them.
+// `arrivals`, and none is shifted until there are `first_rung` of them.
 // `weakening` has the levels by which the goal weakens each note, which is 0 unless it's early.
-pub fn plan(arrivals: [Size], weakening: [Size], start: Int) -> List<PlannedChange> {
-  proved require is_order_of(arrivals, weakening.size) and 1 <= start <= arrivals.size
-  claim is_plan(result, arrivals, weakening, start)
+pub fn plan(arrivals: [Size], weakening: [Size], first_rung: Int) -> List<PlannedChange> {
+  proved require is_order_of(arrivals, weakening.size) and 1 <= first_rung <= arrivals.size
+  claim is_plan(result, arrivals, weakening, first_rung)
 
   shift_count = weakening.count(levels => levels > 0)
   var changes = List<PlannedChange>(), waiting = Heap<Waiting>(), shifts_made = 0
   for turn, note in arrivals {
-    invariant follows_rule(changes, arrivals, weakening, start)
+    invariant follows_rule(changes, arrivals, weakening, first_rung)
     invariant made(changes, :added) == turn and made(changes, :early) == shifts_made
     invariant changes.size == turn + shifts_made
     invariant shifts_made + waiting.size == arrivals[..turn].count(other => weakening[other] > 0)
@@ -27,18 +27,20 @@ pub fn plan(arrivals: [Size], weakening: [Size], start: Int) -> List<PlannedChan
     invariant every other in arrivals[..turn] { is_made(changes, :added, other) }
     invariant is_heap(waiting.items(), goes_first)
       and are_waiting(waiting.items(), changes, weakening)
-    invariant turn < start or waiting.size == 0 or shifts_made >= shift_count * turn / arrivals.size
+    invariant turn < first_rung
+      or waiting.size == 0
+      or shifts_made >= shift_count * turn / arrivals.size
 
     changes.push(PlannedChange { kind: :added, goal_note: note })
     if weakening[note] > 0 {
       waiting.push(Waiting { levels: weakening[note], note }, goes_first)
     }
 
-    if turn + 1 < start { continue }
+    if turn + 1 < first_rung { continue }
 
     due = shift_count.mul_div(turn + 1, arrivals.size, :floor) else never
     while shifts_made < due {
-      invariant follows_rule(changes, arrivals, weakening, start)
+      invariant follows_rule(changes, arrivals, weakening, first_rung)
       invariant made(changes, :added) == turn + 1 and made(changes, :early) == shifts_made
       invariant changes.size == turn + 1 + shifts_made
       invariant shifts_made + waiting.size
@@ -72,9 +74,9 @@ pub spec fn is_plan(
   changes: [PlannedChange],
   arrivals: [Size],
   weakening: [Size],
-  start: Int,
+  first_rung: Int,
 ) -> Bool {
-  follows_rule(changes, arrivals, weakening, start)
+  follows_rule(changes, arrivals, weakening, first_rung)
     and changes.size == weakening.size + weakening.count(levels => levels > 0)
     and every note, levels in weakening {
       is_made(changes, :added, note) and (levels == 0 or is_made(changes, :early, note))
@@ -85,12 +87,12 @@ pub spec fn follows_rule(
   changes: [PlannedChange],
   arrivals: [Size],
   weakening: [Size],
-  start: Int,
+  first_rung: Int,
 ) -> Bool {
   latest = changes.last() else return true
   done = changes[..changes.size - 1]
-  follows_rule(done, arrivals, weakening, start)
-    and is_next(latest, done, arrivals, weakening, start)
+  follows_rule(done, arrivals, weakening, first_rung)
+    and is_next(latest, done, arrivals, weakening, first_rung)
 }
 
 // The rule for which change comes after those that are `done`.
@@ -99,13 +101,13 @@ pub spec fn is_next(
   done: [PlannedChange],
   arrivals: [Size],
   weakening: [Size],
-  start: Int,
+  first_rung: Int,
 ) -> Bool {
   opaque
   notes = made(done, :added)
   if arrivals.is_empty() { return false }
   due = weakening.count(levels => levels > 0) * notes / arrivals.size
-  if notes >= start
+  if notes >= first_rung
       and made(done, :early) < due
       and any note in 0..weakening.size { is_waiting(note, done, weakening) } {
     change.kind is :early

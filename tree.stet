@@ -8,7 +8,7 @@ import ./levels { cut_depth, cut_effort, levels_of }
 import ./meter { Meter, deepest_beat }
 import ./timing { Subdivision, Ticks, splits_evenly }
 
-// A place where a note may begin.
+// A time in the bar at which a note may begin.
 pub data Position {
   tick: Int,
   // This is 0 at the downbeat, and greater at weaker positions.

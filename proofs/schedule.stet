@@ -49,17 +49,18 @@ pub proof fn plan_so_far(
   changes: [PlannedChange],
   arrivals: [Size],
   weakening: [Size],
-  start: Int,
+  first_rung: Int,
   count: Int,
 ) {
   spec done = changes[..count]
   spec notes = made(done, :added)
 
-  require is_order_of(arrivals, weakening.size), follows_rule(changes, arrivals, weakening, start)
+  require is_order_of(arrivals, weakening.size),
+    follows_rule(changes, arrivals, weakening, first_rung)
   require 0 <= count <= changes.size
   decreases count
 
-  claim min(count, start) <= notes <= arrivals.size and notes + made(done, :early) == count
+  claim min(count, first_rung) <= notes <= arrivals.size and notes + made(done, :early) == count
   claim every change in done { change.goal_note < weakening.size }
   claim every note in 0..weakening.size {
     is_made(done, :added, note) == any turn in 0..notes { arrivals[turn] == note }
@@ -70,8 +71,8 @@ pub proof fn plan_so_far(
   }
 
   if count > 0 {
-    plan_so_far(changes, arrivals, weakening, start, count - 1)
-    each_change_is_next(changes, arrivals, weakening, start, count - 1)
+    plan_so_far(changes, arrivals, weakening, first_rung, count - 1)
+    each_change_is_next(changes, arrivals, weakening, first_rung, count - 1)
   }
 }
 
@@ -79,15 +80,15 @@ pub proof fn each_change_is_next(
   changes: [PlannedChange],
   arrivals: [Size],
   weakening: [Size],
-  start: Int,
+  first_rung: Int,
   index: Int,
 ) {
-  require follows_rule(changes, arrivals, weakening, start), 0 <= index < changes.size
+  require follows_rule(changes, arrivals, weakening, first_rung), 0 <= index < changes.size
   decreases changes.size
-  claim is_next(changes[index], changes[..index], arrivals, weakening, start)
+  claim is_next(changes[index], changes[..index], arrivals, weakening, first_rung)
 
   if index + 1 < changes.size {
-    each_change_is_next(changes[..changes.size - 1], arrivals, weakening, start, index)
+    each_change_is_next(changes[..changes.size - 1], arrivals, weakening, first_rung, index)
   }
 }
 
@@ -95,19 +96,20 @@ pub proof fn change_is_new(
   changes: [PlannedChange],
   arrivals: [Size],
   weakening: [Size],
-  start: Int,
+  first_rung: Int,
   index: Int,
 ) {
   spec done = changes[..index]
   spec note = changes[index].goal_note
 
-  require is_order_of(arrivals, weakening.size), follows_rule(changes, arrivals, weakening, start)
+  require is_order_of(arrivals, weakening.size),
+    follows_rule(changes, arrivals, weakening, first_rung)
   require 0 <= index < changes.size
 
   claim note < weakening.size and not is_made(done, :early, note)
   claim is_made(done, :added, note) == (changes[index].kind is :early)
   claim changes[index].kind is :added or weakening[note] > 0
 
-  plan_so_far(changes, arrivals, weakening, start, index)
-  each_change_is_next(changes, arrivals, weakening, start, index)
+  plan_so_far(changes, arrivals, weakening, first_rung, index)
+  each_change_is_next(changes, arrivals, weakening, first_rung, index)
 }

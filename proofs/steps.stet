@@ -1,72 +1,74 @@
 part of rhythms
 
-// A note's index in a step is the number of notes that have a place before it.
-proof fn index_of_placed(places: [Size?], note: Int, end: Int) {
-  require 0 <= note < end <= places.size, places[note] is not none
+// A note's index in a step is the number of notes that are struck before it.
+proof fn index_of_struck(struck_at: [Size?], note: Int, end: Int) {
+  require 0 <= note < end <= struck_at.size, struck_at[note] is not none
   decreases end
-  claim placed(places, end).get(placed(places, note).size) == note
+  claim struck_notes(struck_at, end).get(struck_notes(struck_at, note).size) == note
 
-  if note + 1 < end { index_of_placed(places, note, end - 1) }
+  if note + 1 < end { index_of_struck(struck_at, note, end - 1) }
 }
 
 // A new note goes in among the others, and one that moves keeps its index.
-proof fn placing_one_more(places: [Size?], note: Int, place: Size, end: Int) {
-  spec after = places.with_item_at(note, place)
+proof fn striking_one_more(struck_at: [Size?], note: Int, at: Size, end: Int) {
+  spec after = struck_at.with_item_at(note, at)
 
-  require 0 <= note < places.size, 0 <= end <= places.size
+  require 0 <= note < struck_at.size, 0 <= end <= struck_at.size
   decreases end
 
-  claim placed(places, end)
-    == if note < end and places[note] is none {
-      placed(after, end).without(placed(after, note).size)
+  claim struck_notes(struck_at, end)
+    == if note < end and struck_at[note] is none {
+      struck_notes(after, end).without(struck_notes(after, note).size)
     } else {
-      placed(after, end)
+      struck_notes(after, end)
     }
 
-  if end > 0 { placing_one_more(places, note, place, end - 1) }
+  if end > 0 { striking_one_more(struck_at, note, at, end - 1) }
 }
 
-// Whether the rhythm has a note at each of these places, as early as that makes it, and no others.
-spec fn Goal.sounds(self, places: [Size?], rhythm: Rhythm) -> Bool {
-  @allows(places)
-    and rhythm.notes.size == placed(places, places.size).size
-    and every index, note in placed(places, places.size) {
-      places[note] is some(start)
+// Whether the rhythm has just the notes that are struck, each as early as its position makes it.
+spec fn Goal.sounds(self, struck_at: [Size?], rhythm: Rhythm) -> Bool {
+  @allows(struck_at)
+    and rhythm.notes.size == struck_notes(struck_at, struck_at.size).size
+    and every index, note in struck_notes(struck_at, struck_at.size) {
+      struck_at[note] is some(start)
         and rhythm.notes[index].start == @ladder.tree.tick(start)
         and rhythm.notes[index].early == @ladder.tree.tick(@homes[note]) - @ladder.tree.tick(start)
     }
 }
 
-proof fn step_sounds_its_places(course: Course, step: Step) {
+proof fn step_sounds_its_notes(course: Course, step: Step) {
   require course.is_step(step)
   claim course.goal.sounds(
-    course.goal.places(course.changes[..course.start + step.number - 1]),
+    course.goal.struck_after(course.changes[..course.first_rung + step.number - 1]),
     step.rhythm,
   )
 }
 
-proof fn rhythms_differ_by_one_place(
+proof fn rhythms_differ_by_one_note(
   goal: Goal,
-  places: [Size?],
+  struck_at: [Size?],
   change: PlannedChange,
   shown: Change,
   before: Rhythm,
   after: Rhythm,
 ) {
-  spec moved = places.with_item_at(change.goal_note, goal.place(change))
+  spec moved = struck_at.with_item_at(change.goal_note, goal.destination(change))
 
-  require change.goal_note < goal.homes.size, goal.sounds(places, before), goal.sounds(moved, after)
-  require shown.kind == change.kind, shown.note == placed(moved, change.goal_note).size
+  require change.goal_note < goal.homes.size,
+    goal.sounds(struck_at, before),
+    goal.sounds(moved, after)
+  require shown.kind == change.kind, shown.note == struck_notes(moved, change.goal_note).size
   require match change.kind {
-    :added => places[change.goal_note] is none
-    :early => places[change.goal_note] == goal.homes[change.goal_note]
+    :added => struck_at[change.goal_note] is none
+    :early => struck_at[change.goal_note] == goal.homes[change.goal_note]
       and goal.starts[change.goal_note] < goal.homes[change.goal_note]
   }
 
   claim shown.is_all_that_differs(before, after)
 
-  index_of_placed(moved, change.goal_note, moved.size)
-  placing_one_more(places, change.goal_note, goal.place(change), places.size)
+  index_of_struck(moved, change.goal_note, moved.size)
+  striking_one_more(struck_at, change.goal_note, goal.destination(change), struck_at.size)
 }
 
 internal proof fn step_makes_its_change(course: Course, number: Positive) {
@@ -77,12 +79,12 @@ internal proof fn step_makes_its_change(course: Course, number: Positive) {
   if course.step(number - 1) is some(before)
       and course.step(number) is some(after)
       and after.change is some(shown) {
-    spec index = course.start + number - 2
-    step_sounds_its_places(course, before)
-    change_undoes_nothing(course.goal, course.changes, course.start, index)
-    rhythms_differ_by_one_place(
+    spec index = course.first_rung + number - 2
+    step_sounds_its_notes(course, before)
+    change_undoes_nothing(course.goal, course.changes, course.first_rung, index)
+    rhythms_differ_by_one_note(
       course.goal,
-      course.goal.places(course.changes[..index]),
+      course.goal.struck_after(course.changes[..index]),
       course.changes[index],
       shown,
       before.rhythm,
@@ -101,27 +103,27 @@ internal proof fn one_change_keeps_every_note(before: Rhythm, after: Rhythm, cha
   }
 }
 
-proof fn placed_notes_are_a_rungs(course: Course, count: Int) {
+proof fn struck_notes_are_a_rungs(course: Course, count: Int) {
   spec goal = course.goal
-  spec places = goal.places(course.changes[..count])
+  spec struck_at = goal.struck_after(course.changes[..count])
   spec size = schedule.made(course.changes[..count], :added)
 
   require 1 <= count <= course.changes.size
 
-  claim 1 <= size <= goal.homes.size and goal.homes_in(places) == goal.ladder.onsets(size)
+  claim 1 <= size <= goal.homes.size and goal.homes_in(struck_at) == goal.ladder.onsets(size)
 
-  places_so_far(goal, course.changes, course.start, count)
-  schedule.plan_so_far(course.changes, goal.arrivals(), goal.weakening(), course.start, count)
-  first_arrivals_are_a_rungs(goal, places, size)
+  struck_so_far(goal, course.changes, course.first_rung, count)
+  schedule.plan_so_far(course.changes, goal.arrivals(), goal.weakening(), course.first_rung, count)
+  first_arrivals_are_a_rungs(goal, struck_at, size)
 }
 
-proof fn first_arrivals_are_a_rungs(goal: Goal, places: [Size?], size: Positive) {
-  spec homes = goal.homes_in(places)
+proof fn first_arrivals_are_a_rungs(goal: Goal, struck_at: [Size?], size: Positive) {
+  spec homes = goal.homes_in(struck_at)
   spec onsets = goal.ladder.onsets(size)
 
-  require size <= goal.homes.size, goal.allows(places)
-  require every note, place in places {
-    (place is not none) == any turn in 0..size { goal.arrivals()[turn] == note }
+  require size <= goal.homes.size, goal.allows(struck_at)
+  require every note, at in struck_at {
+    (at is not none) == any turn in 0..size { goal.arrivals()[turn] == note }
   }
 
   claim homes == onsets
@@ -130,7 +132,7 @@ proof fn first_arrivals_are_a_rungs(goal: Goal, places: [Size?], size: Positive)
   rises_at_each_step(onsets)
   prove every home in homes { goal.ladder.order[..size].has(home) }
   prove every turn in 0..size { homes.has(goal.ladder.order[turn]) } by {
-    index_of_placed(places, goal.arrivals()[turn], places.size)
+    index_of_struck(struck_at, goal.arrivals()[turn], struck_at.size)
   }
 
   same_members_sorted(homes, onsets, (a, b) => a < b)
@@ -138,31 +140,31 @@ proof fn first_arrivals_are_a_rungs(goal: Goal, places: [Size?], size: Positive)
 
 proof fn first_step_is_straight(course: Course) {
   spec goal = course.goal
-  spec places = goal.places(course.changes[..course.start])
+  spec struck_at = goal.struck_after(course.changes[..course.first_rung])
 
-  claim goal.homes_in(places) == goal.ladder.onsets(course.start)
-    and goal.starts_in(places) == goal.homes_in(places)
+  claim goal.homes_in(struck_at) == goal.ladder.onsets(course.first_rung)
+    and goal.starts_in(struck_at) == goal.homes_in(struck_at)
 
-  places_so_far(goal, course.changes, course.start, course.start)
+  struck_so_far(goal, course.changes, course.first_rung, course.first_rung)
   schedule.plan_so_far(
     course.changes,
     goal.arrivals(),
     goal.weakening(),
-    course.start,
-    course.start,
+    course.first_rung,
+    course.first_rung,
   )
-  placed_notes_are_a_rungs(course, course.start)
+  struck_notes_are_a_rungs(course, course.first_rung)
 }
 
 proof fn last_step_is_the_goal(course: Course) {
   spec goal = course.goal
-  spec places = goal.places(course.changes)
+  spec struck_at = goal.struck_after(course.changes)
 
-  claim goal.homes_in(places) == goal.homes and goal.starts_in(places) == goal.starts
+  claim goal.homes_in(struck_at) == goal.homes and goal.starts_in(struck_at) == goal.starts
 
-  places_so_far(goal, course.changes, course.start, course.changes.size)
-  prove every note, place in places { place == goal.starts[note] }
-  prove every end in 0..=places.size { placed(places, end) == range_list(0, end) }
+  struck_so_far(goal, course.changes, course.first_rung, course.changes.size)
+  prove every note, at in struck_at { at == goal.starts[note] }
+  prove every end in 0..=struck_at.size { struck_notes(struck_at, end) == range_list(0, end) }
 }
 
 internal proof fn course_has_its_ends(
@@ -212,11 +214,11 @@ internal proof fn step_has_a_rungs_notes(course: Course, number: Int) {
   }
 
   if course.step(number) is some(step) {
-    spec places = goal.places(course.changes[..course.start + number - 1])
-    spec homes = goal.homes_in(places)
-    spec starts = goal.starts_in(places)
-    placed_notes_are_a_rungs(course, course.start + number - 1)
-    step_sounds_its_places(course, step)
+    spec struck_at = goal.struck_after(course.changes[..course.first_rung + number - 1])
+    spec homes = goal.homes_in(struck_at)
+    spec starts = goal.starts_in(struck_at)
+    struck_notes_are_a_rungs(course, course.first_rung + number - 1)
+    step_sounds_its_notes(course, step)
     prove every index, note in step.rhythm.notes {
       note.is_syncopated(ladder.positions()) == (note.early > 0)
     } by {

@@ -58,7 +58,7 @@ internal proof fn rung_strikes_strongest(ladder: Ladder, note_count: Int) {
 
   if ladder.rung(note_count) is some(rhythm) {
     prove every index, position in ladder.positions() {
-      rhythm.strikes(position) == ladder.is_struck(index, note_count)
+      rhythm.has_note_at(position) == ladder.is_struck(index, note_count)
     }
 
     prove every weak, weaker in ladder.positions() {
