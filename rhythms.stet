@@ -7,6 +7,8 @@ must terminate
 
 part course
 part course_terms
+part ladder
+part ladder_terms
 part proofs/course
 part proofs/rhythms
 part proofs/scores
@@ -145,48 +147,6 @@ pub fn Ladder.rung(self, note_count: Int, syncopation: Percent = 0) -> Rhythm? {
   @rhythm(homes, anticipate(@tree, @pushes, homes, syncopation))
 }
 
-// The rhythm whose notes belong at the positions `homes`, and are struck at `starts`.
-fn Ladder.rhythm(self, homes: [Size], starts: [Size]) -> Rhythm {
-  proved require @can_strike(homes, starts)
-  claim never panics except [too_large_to_score]
-  claim @is_rhythm_of(result, homes, starts)
-  claim result.fills_bar() and result.has_nothing_too_short() and result.keeps_notes_apart()
-  claim result.is_within_bar()
-  claim every index, note in result.notes { @belongs_at(note, homes[index]) and @is_on_grid(note) }
-  claim result.notes.count(note => note.early > 0)
-    == range_list(0, homes.size).count(note => starts[note] != homes[note])
-
-  notes = List.filled_by(homes.size, index => {
-    @note(homes[index], starts[index], starts.get(index + 1) else @size())
-  })
-
-  prove every index, note in notes { (note.early > 0) == (starts[index] != homes[index]) }
-  proof early_notes_are_the_moved_ones(notes, homes, starts, notes.size)
-  proof rises_at_each_step(homes)
-  prove homes.size <= @size()
-  var difficulty = 0
-  for index, note in notes {
-    invariant difficulty == @score(homes, starts, index)
-    invariant 0 <= difficulty and (@size() > safe_size or difficulty <= 5 * safe_size * index)
-
-    earned = points(@tree.positions[homes[index]], @tree.positions[starts[index]], note.rest > 0)
-
-    difficulty = difficulty.checked_add(earned) else too_large_to_score(@size())
-  }
-
-  Rhythm { notes, ticks: @tree.ticks, difficulty }
-}
-
-const safe_size = 1_000_000_000
-
-// The difficulty can grow as the square of a ladder's size, so it's only proved to fit in an Int up
-// to `safe_size`.
-fn too_large_to_score(size: Positive) -> never {
-  proved require size > safe_size
-
-  panic("the difficulty doesn't fit in 64 bits")
-}
-
 // Returns the rungs from the sparsest to the densest. If there are more than `at_most`, it picks
 // that many at even steps.
 pub fn Ladder.rungs(
@@ -216,75 +176,3 @@ pub fn Ladder.rungs(
     @rung(1 + added, syncopation) else never
   })
 }
-
-// The note that belongs at position `home` and is struck at `start`, when the one after it is
-// struck at `next`. If it's detached, it stops at the strongest position in between.
-fn Ladder.note(self, home: Size, start: Size, next: Size) -> Note {
-  require start <= home < next <= @size()
-  claim @is_on_grid(result)
-  claim (result.rest > 0) == (@is_detached[home] and start + 1 < next)
-
-  stop = if @is_detached[home] { @tree.strongest(start + 1, next) else next } else { next }
-  Note {
-    start: @tree.tick(start),
-    length: @tree.tick(stop) - @tree.tick(start),
-    rest: @tree.tick(next) - @tree.tick(stop),
-    early: @tree.tick(home) - @tree.tick(start),
-  }
-}
-
-// The positions that have a note on this rung, from left to right.
-fn Ladder.onsets(self, note_count: Positive) -> List<Size> {
-  require note_count <= @order.size
-  claim result.size == note_count and result[0] == 0
-  claim is_permutation(result, @order[..note_count])
-  claim every onset in result { onset < @order.size }
-  claim every index in 1..result.size { result[index - 1] < result[index] }
-  claim if note_count == @order.size {
-    every index, onset in result { onset == index }
-  }
-
-  @order[..note_count].sorted()
-}
-
-spec fn Ladder.belongs_at(self, note: Note, home: Size) -> Bool {
-  home < @tree.positions.size and note.start + note.early == @tree.positions[home].tick
-}
-
-// Whether the first note is on the downbeat, and each is struck at its home or on the run-up to it,
-// after the home of the one before.
-spec fn Ladder.can_strike(self, homes: [Size], starts: [Size]) -> Bool {
-  starts.size == homes.size >= 1 and homes[0] == 0 and every index, start in starts {
-    tree.is_run_up(@tree.positions, start, homes[index])
-      and (index == 0 or homes[index - 1] < start)
-  }
-}
-
-// Whether the rhythm has just these notes, with their rests and their score.
-spec fn Ladder.is_rhythm_of(self, rhythm: Rhythm, homes: [Size], starts: [Size]) -> Bool {
-  @can_strike(homes, starts)
-    and rhythm.ticks == @tree.ticks
-    and rhythm.difficulty == @score(homes, starts, homes.size)
-    and rhythm.notes.size == homes.size
-    and every index, note in rhythm.notes {
-      note == @note(homes[index], starts[index], starts.get(index + 1) else @size())
-    }
-}
-
-// The positions where this rung's notes are struck.
-spec fn Ladder.starts(self, note_count: Positive, syncopation: Percent) -> [Size] {
-  require note_count <= @order.size
-
-  anticipate(@tree, @pushes, @onsets(note_count), syncopation)
-}
-
-// Whether the note starts where a leaf of the tree does, and stops where one does.
-spec fn Ladder.is_on_grid(self, note: Note) -> Bool {
-  (any position in @tree.positions { position.tick == note.start })
-    and any leaf in 0..@tree.positions.size {
-      tree.leaf_end(@tree.positions, leaf, @tree.ticks.per_bar) == note.start + note.length
-    }
-}
-
-// Every position of the tree, for the claims in proved.stet.
-internal spec fn Ladder.positions(self) -> [Position] { @tree.positions }

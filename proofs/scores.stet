@@ -1,29 +1,5 @@
 part of rhythms
 
-// The difficulty of the first `count` notes, if they belong at `homes` and are struck at `starts`.
-spec fn Ladder.score(self, homes: [Size], starts: [Size], count: Int) -> Int {
-  decreases max(count, 0)
-
-  home = homes.get(count - 1) else return 0
-  start = starts.get(count - 1) else return 0
-  next = starts.get(count) else @order.size
-  @score(homes, starts, count - 1) + @points_for(home, start, start + 1 < next)
-}
-
-spec fn Ladder.points_for(self, home: Int, start: Int, has_room_to_rest: Bool) -> Int {
-  if not (0 <= start <= home < @order.size) { return 0 }
-  points(@tree.positions[home], @tree.positions[start], @is_detached[home] and has_room_to_rest)
-}
-
-// The points for the note at `home` on a rung with no syncopation.
-spec fn Ladder.straight_points(self, home: Size, note_count: Int) -> Int {
-  @points_for(home, home, home + 1 < @order.size and not @is_struck(home + 1, note_count))
-}
-
-spec fn Ladder.is_struck(self, position: Int, note_count: Int) -> Bool {
-  any turn, home in @order { turn < note_count and home == position }
-}
-
 proof fn straight_score_is_a_sum(ladder: Ladder, note_count: Positive, count: Int) {
   spec homes = ladder.onsets(note_count)
 
