@@ -26,7 +26,7 @@ fn Ladder.rhythm(self, homes: [Size], starts: [Size]) -> Rhythm {
   claim @is_rhythm_of(result, homes, starts)
   claim result.fills_bar() and result.has_nothing_too_short() and result.keeps_notes_apart()
   claim result.is_within_bar()
-  claim every index, note in result.notes { @belongs_at(note, homes[index]) and @is_on_grid(note) }
+  claim @is_laid_out_on(result, homes)
   claim result.notes.count(note => note.early > 0)
     == range_list(0, homes.size).count(note => starts[note] != homes[note])
 

@@ -44,6 +44,22 @@ spec fn Ladder.is_rhythm_of(self, rhythm: Rhythm, homes: [Size], starts: [Size])
     }
 }
 
+// Whether the notes belong at these positions, in whatever order, and at no others.
+spec fn Ladder.has_just_homes(self, rhythm: Rhythm, homes: [Size]) -> Bool {
+  (every note in rhythm.notes {
+    any home in homes { @belongs_at(note, home) }
+  })
+    and every home in homes {
+      any note in rhythm.notes { @belongs_at(note, home) }
+    }
+}
+
+// Whether the notes belong at these positions from left to right, and each is on the grid.
+spec fn Ladder.is_laid_out_on(self, rhythm: Rhythm, homes: [Size]) -> Bool {
+  rhythm.notes.size == homes.size
+    and every index, note in rhythm.notes { @belongs_at(note, homes[index]) and @is_on_grid(note) }
+}
+
 // The difficulty of the first `count` notes, if they belong at `homes` and are struck at `starts`.
 spec fn Ladder.score(self, homes: [Size], starts: [Size], count: Int) -> Int {
   decreases max(count, 0)

@@ -94,6 +94,7 @@ pub fn Ladder.size(self) -> Positive {
 // Returns the rhythm that has this many notes, or none if that isn't from 1 to `size()`.
 // `syncopation` is the share of its notes that come early, out of those that have room to.
 pub fn Ladder.rung(self, note_count: Int, syncopation: Percent = 0) -> Rhythm? {
+  // These four are promises to a caller.
   claim never panics except [too_large_to_score]
   claim (result is not none) == (1 <= note_count <= @size())
   claim if result is some(rhythm) {
@@ -102,34 +103,7 @@ pub fn Ladder.rung(self, note_count: Int, syncopation: Percent = 0) -> Rhythm? {
       and rhythm.has_nothing_too_short()
       and rhythm.keeps_notes_apart()
       and rhythm.is_within_bar()
-  }
-
-  claim if result is some(rhythm) {
-    rhythm.ticks == @tree.ticks and every index, note in rhythm.notes {
-      @belongs_at(note, @onsets(note_count)[index])
-        and @is_on_grid(note)
-        and (syncopation > 0 or note.early == 0)
-    }
-  }
-
-  // The notes belong at the first positions in the order, and at no others.
-  claim if result is some(rhythm) {
-    (every note in rhythm.notes {
-      any home in @order[..note_count] { @belongs_at(note, home) }
-    })
-      and every home in @order[..note_count] {
-        any note in rhythm.notes { @belongs_at(note, home) }
-      }
-  }
-
-  claim if result is some(rhythm) {
-    every index, note in rhythm.notes {
-      note == @note(
-        @onsets(note_count)[index],
-        @starts(note_count, syncopation)[index],
-        @starts(note_count, syncopation).get(index + 1) else @size(),
-      )
-    }
+      and every note in rhythm.notes { syncopation > 0 or note.early == 0 }
   }
 
   claim if result is some(rhythm) {
@@ -137,8 +111,11 @@ pub fn Ladder.rung(self, note_count: Int, syncopation: Percent = 0) -> Rhythm? {
       == (notes_with_room(@tree, @onsets(note_count)) * syncopation).ceil_div(100)
   }
 
+  // The other three say how the rhythm was made. They only serve the proofs of proved.stet.
+  claim if result is some(rhythm) { @has_just_homes(rhythm, @order[..note_count]) }
+  claim if result is some(rhythm) { @is_laid_out_on(rhythm, @onsets(note_count)) }
   claim if result is some(rhythm) {
-    rhythm.difficulty == @score(@onsets(note_count), @starts(note_count, syncopation), note_count)
+    @is_rhythm_of(rhythm, @onsets(note_count), @starts(note_count, syncopation))
   }
 
   if not (1 <= note_count <= @size()) { return none }
