@@ -220,7 +220,7 @@ fn Goal.difficulties(self, changes: [PlannedChange]) -> List<Int> {
 fn Goal.points_of(self, struck_at: [Size?], note: Int) -> Int {
   proved require @allows(struck_at) and note < struck_at.size
   claim result == @earned(struck_at, note)
-  claim 0 <= result <= 4 * (@ladder.size() + meter.deepest_beat)
+  claim 0 <= result <= most_points(@ladder.size())
 
   if note < 0 { return 0 }
   position = struck_at[note] else return 0

@@ -1,5 +1,6 @@
 // How hard a rhythm is to play.
 
+import ./meter { deepest_beat }
 import ./tree { Position }
 
 // One more note, or one more shift, can take away a rest. Each is worth more than a rest so that
@@ -13,4 +14,10 @@ const points_per_level_shifted = 3
 pub fn points(home: Position, start: Position, has_rest: Bool) -> Int {
   rest = if has_rest { rest_points } else { 0 }
   note_points + start.effort + points_per_level_shifted * (start.depth - home.depth) + rest
+}
+
+// No note earns more than this in a tree of `size` positions. By the tree's claim `is_bounded`, no
+// effort is over `size`, and no depth is over `deepest_beat + size`.
+pub spec fn most_points(size: Int) -> Int {
+  note_points + size + points_per_level_shifted * (deepest_beat + size) + rest_points
 }

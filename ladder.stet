@@ -41,7 +41,7 @@ fn Ladder.rhythm(self, homes: [Size], starts: [Size]) -> Rhythm {
   var difficulty = 0
   for index, note in notes {
     invariant difficulty == @score(homes, starts, index)
-    invariant 0 <= difficulty and (@size() > safe_size or difficulty <= 5 * safe_size * index)
+    invariant @is_safe_score(difficulty, index)
 
     earned = points(@tree.positions[homes[index]], @tree.positions[starts[index]], note.rest > 0)
 
@@ -67,10 +67,10 @@ fn Ladder.note(self, home: Size, start: Size, next: Size) -> Note {
   }
 }
 
+// The difficulty can grow as the square of a ladder's size, so it's only proved to fit in an Int up
+// to this size. That needs `safe_size * most_points(safe_size)` to fit.
 const safe_size = 1_000_000_000
 
-// The difficulty can grow as the square of a ladder's size, so it's only proved to fit in an Int up
-// to `safe_size`.
 fn too_large_to_score(size: Positive) -> never {
   proved require size > safe_size
 

@@ -75,6 +75,12 @@ spec fn Ladder.points_for(self, home: Int, start: Int, has_room_to_rest: Bool) -
   points(@tree.positions[home], @tree.positions[start], @is_detached[home] and has_room_to_rest)
 }
 
+// Whether this many notes could earn the score on a ladder of `safe_size`, which keeps it within an
+// Int. A larger ladder's score has no such limit.
+spec fn Ladder.is_safe_score(self, score: Int, note_count: Int) -> Bool {
+  0 <= score and (@size() > safe_size or score <= most_points(safe_size) * note_count)
+}
+
 // The points for the note at `home` on a rung with no syncopation.
 spec fn Ladder.straight_points(self, home: Size, note_count: Int) -> Int {
   @points_for(home, home, home + 1 < @order.size and not @is_struck(home + 1, note_count))

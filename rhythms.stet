@@ -17,7 +17,7 @@ part proofs/strength
 
 import random { Rng }
 import ./chance
-import ./difficulty { points, rest_points }
+import ./difficulty { most_points, points, rest_points }
 import ./lessons
 import ./meter
 import ./notes

@@ -65,11 +65,10 @@ proof fn missing_notes_earn_nothing(goal: Goal, struck_at: [Size?], end: Int) {
 
 proof fn total_is_bounded(goal: Goal, struck_at: [Size?]) {
   require goal.allows(struck_at)
-  claim goal.total(struck_at) >= 0
-  claim goal.ladder.size() > safe_size or goal.total(struck_at) <= 5 * safe_size * struck_at.size
+  claim goal.ladder.is_safe_score(goal.total(struck_at), struck_at.size)
 
   prove every note in 0..struck_at.size {
-    0 <= goal.earned(struck_at, note) <= 4 * (goal.ladder.size() + meter.deepest_beat)
+    0 <= goal.earned(struck_at, note) <= most_points(goal.ladder.size())
   }
 }
 
