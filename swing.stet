@@ -7,7 +7,10 @@ part of notes
 // begins in it shorter than the minimum. It panics unless the rhythm `is_within_bar`.
 pub fn Rhythm.swung(self) -> Rhythm? {
   claim never panics except [outside_its_bar]
+
+  // A claim only covers the calls that return, so this says that any other rhythm makes it panic.
   claim @is_within_bar()
+
   claim (result is none) == (3 * max(@ticks.per_bar, @ticks.per_whole) > Int.max_value())
   claim if result is some(swung) {
     swung.ticks.are_triple(@ticks) and swung.difficulty == @difficulty
@@ -57,7 +60,7 @@ fn Note.is_within(self, per_bar: Positive) -> Bool {
 
 // The beats that don't swing, counted from 0. `shortest` is in the swung rhythm's ticks.
 fn Rhythm.straight_beats(self, shortest: Positive) -> Set<Int> {
-  proved require @is_within_bar() and 3 * @ticks.per_bar <= Int.max_value()
+  proved require @is_within_bar() and can_triple_bar(@ticks)
   claim every beat: Int { result.has(beat) == @stays_straight(beat, shortest) }
 
   per_beat = @ticks.per_beat
@@ -123,7 +126,7 @@ fn is_cut_short(from: Int, to: Int, ticks: Ticks, shortest: Positive) -> Bool {
 type Swing { ticks: Ticks, straight: Set<Int> }
 
 fn Swing.note(self, note: Note) -> Note {
-  proved require note.is_within(@ticks.per_bar) and 3 * @ticks.per_bar <= Int.max_value()
+  proved require note.is_within(@ticks.per_bar) and can_triple_bar(@ticks)
   claim every point: Point {
     swings = not @straight.has(note.time(point) / @ticks.per_beat)
     result.time(point) == finer_time(note.time(point), @ticks.per_beat, swings)

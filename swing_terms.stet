@@ -2,8 +2,11 @@
 
 part of notes
 
+// Whether every time in the bar still fits in an Int, in ticks that are three times as fine.
+spec fn can_triple_bar(ticks: Ticks) -> Bool { 3 * ticks.per_bar <= Int.max_value() }
+
 spec fn can_swing(tick: Int, ticks: Ticks) -> Bool {
-  0 <= tick <= ticks.per_bar and 3 * ticks.per_bar <= Int.max_value()
+  0 <= tick <= ticks.per_bar and can_triple_bar(ticks)
 }
 
 // A note's times are where it begins, where it stops, where any rest ends, and its own place.
