@@ -118,41 +118,29 @@ fn deepest_of(depths: [Size]) -> Size {
   depths.max() else 0
 }
 
-fn one_group(beats: Positive) -> List<Size> { List.filled_by(beats, beat => min(beat, 1)) }
-
+// The depth of each beat of a time signature. The groups' first beats are counted as a bar of their
+// own, and all the others are one level weaker than the weakest of those.
 fn usual_depths(beats: Positive) -> List<Size> {
   decreases beats
   claim result.size == beats
   claim every depth in result { depth < 63 and (1 << depth) <= beats }
   claim has_one_downbeat(result) and skips_no_depth(result)
 
-  if beats <= 3 { return one_group(beats) }
+  if beats <= 3 { return List.filled_by(beats, beat => min(beat, 1)) }
 
+  // A beat that's left over from the twos joins the last of them.
   size: Positive = if beats % 3 == 0 { 3 } else { 2 }
-  var groups = List.filled(beats / size, size)
-  groups[groups.size - 1] += beats % size
-  fill_groups(groups, usual_depths(groups.size))
-}
+  first_depths = usual_depths(beats / size)
+  weakest = deepest_of(first_depths) + 1
+  var depths = List<Size>.filled(beats, weakest)
+  for group, depth in first_depths {
+    invariant every done in 0..group { depths[done * size] == first_depths[done] }
+    invariant every other in depths { other <= weakest }
 
-// Returns the depth of every beat, given that of the first beat in each group.
-fn fill_groups(groups: [Positive], first_depths: [Size]) -> List<Size> {
-  // A longer group would need strong beats of its own.
-  proved require every size in groups { size <= 3 }
-  require first_depths.size == groups.size
-  proved require every depth in first_depths { depth < deepest_beat }
-  proved require has_one_downbeat(first_depths)
-  claim result.size == groups.sum() and result.size >= groups.size
-  claim every depth in result { depth <= deepest_of(first_depths) + 1 }
-  claim has_one_downbeat(result)
-  claim every depth in first_depths { result.has(depth) }
-
-  weak = deepest_of(first_depths) + 1
-  var depths = List<Size>()
-  for index, size in groups {
-    depths.push(first_depths[index])
-    depths.grow_by(size - 1, weak)
+    depths[group * size] = depth
   }
 
+  prove every depth in 0..weakest { depths.has(depth) } by { prove first_depths.has(depth) }
   depths
 }
 

@@ -48,7 +48,7 @@ test "groups that spell out a time signature give that time signature" {
   expect Meter.grouped(List.filled(beats, Positive(1)), 8) == Meter(beats, 8)
 }
 
-// Saved seeds rely on these meters, which are the same as they've always been.
+// Saved seeds rely on these meters' accents.
 test "up to three groups of up to three beats get no other accents" {
   groups = List.filled_by(each(1..=3), _ => Positive(each(1..=3)))
   var accents =

@@ -66,7 +66,7 @@ test "swing keeps every note and rest in its beat, fills the bar and makes nothi
   }
 }
 
-// A slow model, from the ticket's words.
+// What follows is a slow model of the rule for swing in README.md.
 
 fn halving_reaches(offset: Int, per_beat: Int) -> Bool {
   20.any_below(halvings => offset * 2.pow(halvings) % per_beat == 0)
