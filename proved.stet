@@ -19,22 +19,10 @@ pub fn any_rung(
   note_count: Int,
   syncopation: Percent,
 ) -> Rhythm? {
-  claim if succeeds and result is some(rhythm) {
-    total_time(rhythm.notes) * meter.unit == meter.depths.size * rhythm.ticks.per_whole
-  }
-
-  claim if succeeds and result is some(rhythm) {
-    every note in rhythm.notes {
-      is_long_enough(note.length, rhythm, style)
-        and (note.rest == 0 or is_long_enough(note.rest, rhythm, style))
-    }
-  }
+  claim if succeeds and result is some(rhythm) { is_as_asked(rhythm, meter, style) }
 
   rhythm = try rhythms.grow(meter, edit rng, style).rung(note_count, syncopation)
-  proof time_is_one_bar(rhythm, meter)
-
-  // Without this step, the search only sometimes finds the proof.
-  proof minimum_is_met(rhythm, style)
+  proof rhythm_is_as_asked(rhythm, meter, style)
   rhythm
 }
 
@@ -42,14 +30,6 @@ spec fn total_time(notes: [Note]) -> Int { notes.sum(note => note.length + note.
 
 spec fn is_long_enough(ticks: Int, rhythm: Rhythm, style: Style) -> Bool {
   ticks * style.shortest.denominator >= style.shortest.numerator * rhythm.ticks.per_whole
-}
-
-proof fn time_adds_up(rhythm: Rhythm, count: Int) {
-  require rhythm.fills_bar(), 0 <= count <= rhythm.notes.size
-  claim total_time(rhythm.notes[..count])
-    == if count < rhythm.notes.size { rhythm.notes[count].start } else { rhythm.ticks.per_bar }
-
-  if count > 0 { time_adds_up(rhythm, count - 1) }
 }
 
 // Rule 3.
@@ -286,7 +266,11 @@ pub proof fn each_step_makes_one_change(course: Course, number: Positive) {
     after.change is some(change) and change.is_all_that_differs(before.rhythm, after.rhythm)
   }
 
-  rhythms.step_makes_its_change(course, number)
+  if course.step(number - 1) is some(before)
+      and course.step(number) is some(after)
+      and after.change is some(change) {
+    rhythms.step_makes_its_change(course, before, after, change)
+  }
 }
 
 // Rule 15, measured against the meter and the minimum that the user gave.
@@ -299,21 +283,12 @@ pub fn any_step(
   start: Int,
   number: Int,
 ) -> Rhythm? {
-  claim if succeeds and result is some(rhythm) {
-    total_time(rhythm.notes) * meter.unit == meter.depths.size * rhythm.ticks.per_whole
-  }
-
-  claim if succeeds and result is some(rhythm) {
-    rhythm.keeps_notes_apart() and every note in rhythm.notes {
-      is_long_enough(note.length, rhythm, style)
-        and (note.rest == 0 or is_long_enough(note.rest, rhythm, style))
-    }
-  }
+  claim if succeeds and result is some(rhythm) { is_as_asked(rhythm, meter, style) }
+  claim if succeeds and result is some(rhythm) { rhythm.keeps_notes_apart() }
 
   course = try rhythms.grow(meter, edit rng, style).course(note_count, syncopation, start)
   rhythm = (try course.step(number)).rhythm
-  proof time_is_one_bar(rhythm, meter)
-  proof minimum_is_met(rhythm, style)
+  proof rhythm_is_as_asked(rhythm, meter, style)
   rhythm
 }
 
@@ -341,7 +316,11 @@ pub proof fn course_leads_to_its_goal(
     course.size() == 1 + note_count - start + goal.notes.count(note => note.early > 0)
   }
 
-  rhythms.course_has_its_ends(ladder, note_count, syncopation, start)
+  if ladder.course(note_count, syncopation, start) is some(course) {
+    rhythms.first_step_is_straight(course)
+    rhythms.last_step_is_the_goal(course)
+    rhythms.course_has_a_change_for_each_shift(course)
+  }
 }
 
 // Rule 16, for lessons.

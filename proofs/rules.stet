@@ -88,20 +88,21 @@ proof fn ordinary_ticks_count_every_part(parts: Int, subdivisions: [Subdivision]
   }
 }
 
-proof fn time_is_one_bar(rhythm: Rhythm, meter: Meter) {
-  require rhythm.fills_bar(), rhythm.ticks.per_bar == meter.depths.size * rhythm.ticks.per_beat
-  require rhythm.ticks.per_whole == meter.unit * rhythm.ticks.per_beat
-  claim total_time(rhythm.notes) * meter.unit == meter.depths.size * rhythm.ticks.per_whole
+proof fn time_adds_up(rhythm: Rhythm, count: Int) {
+  require rhythm.fills_bar(), 0 <= count <= rhythm.notes.size
+  claim total_time(rhythm.notes[..count])
+    == if count < rhythm.notes.size { rhythm.notes[count].start } else { rhythm.ticks.per_bar }
 
-  time_adds_up(rhythm, rhythm.notes.size)
+  if count > 0 { time_adds_up(rhythm, count - 1) }
 }
 
-proof fn minimum_is_met(rhythm: Rhythm, style: Style) {
+proof fn rhythm_is_as_asked(rhythm: Rhythm, meter: Meter, style: Style) {
+  require rhythm.fills_bar(), rhythm.ticks.per_bar == meter.depths.size * rhythm.ticks.per_beat
+  require rhythm.ticks.per_whole == meter.unit * rhythm.ticks.per_beat
   require rhythm.has_nothing_too_short(), is_long_enough(rhythm.ticks.shortest, rhythm, style)
-  claim every note in rhythm.notes {
-    is_long_enough(note.length, rhythm, style)
-      and (note.rest == 0 or is_long_enough(note.rest, rhythm, style))
-  }
+  claim is_as_asked(rhythm, meter, style)
+
+  time_adds_up(rhythm, rhythm.notes.size)
 }
 
 proof fn densest_rung_is_final(ladder: Ladder, rhythm: Rhythm, meter: Meter, style: Style) {
@@ -133,7 +134,6 @@ proof fn swung_rhythm_is_as_asked(rhythm: Rhythm, meter: Meter, style: Style) {
 
   if rhythm.swung() is some(swung) {
     swing_keeps_a_rhythm_sound(rhythm)
-    time_is_one_bar(swung, meter)
-    minimum_is_met(swung, style)
+    rhythm_is_as_asked(swung, meter, style)
   }
 }

@@ -86,13 +86,13 @@ internal proof fn syncopated_scores_rise(
   more: Percent,
 ) {
   require less <= more
-  claim if ladder.rung(note_count, less) is some(milder)
-      and ladder.rung(note_count, more) is some(bolder) {
-    milder == bolder or milder.difficulty < bolder.difficulty
-  }
-
-  if ladder.rung(note_count, less) is some(milder)
-      and ladder.rung(note_count, more) is some(bolder) {
+  claim if ladder.rung(note_count, less) is not none and ladder.rung(note_count, more) is not none {
+    homes = ladder.onsets(note_count)
+    milder = ladder.starts(note_count, less)
+    bolder = ladder.starts(note_count, more)
+    milder == bolder
+      or ladder.score(homes, milder, note_count) < ladder.score(homes, bolder, note_count)
+  } by {
     shifts_are_kept(ladder, note_count, less, more)
     new_shifts_add_points(
       ladder,

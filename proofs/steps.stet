@@ -71,26 +71,22 @@ proof fn rhythms_differ_by_one_note(
   striking_one_more(struck_at, change.goal_note, goal.destination(change), struck_at.size)
 }
 
-internal proof fn step_makes_its_change(course: Course, number: Positive) {
-  claim if course.step(number - 1) is some(before) and course.step(number) is some(after) {
-    after.change is some(change) and change.is_all_that_differs(before.rhythm, after.rhythm)
-  }
+internal proof fn step_makes_its_change(course: Course, before: Step, after: Step, shown: Change) {
+  require course.is_step(before), course.is_step(after)
+  require after.number == before.number + 1, after.change == some(shown)
+  claim shown.is_all_that_differs(before.rhythm, after.rhythm)
 
-  if course.step(number - 1) is some(before)
-      and course.step(number) is some(after)
-      and after.change is some(shown) {
-    spec index = course.first_rung + number - 2
-    step_sounds_its_notes(course, before)
-    change_undoes_nothing(course.goal, course.changes, course.first_rung, index)
-    rhythms_differ_by_one_note(
-      course.goal,
-      course.goal.struck_after(course.changes[..index]),
-      course.changes[index],
-      shown,
-      before.rhythm,
-      after.rhythm,
-    )
-  }
+  spec index = course.first_rung + before.number - 1
+  step_sounds_its_notes(course, before)
+  change_undoes_nothing(course.goal, course.changes, course.first_rung, index)
+  rhythms_differ_by_one_note(
+    course.goal,
+    course.goal.struck_after(course.changes[..index]),
+    course.changes[index],
+    shown,
+    before.rhythm,
+    after.rhythm,
+  )
 }
 
 internal proof fn one_change_keeps_every_note(before: Rhythm, after: Rhythm, change: Change) {
@@ -138,12 +134,13 @@ proof fn first_arrivals_are_a_rungs(goal: Goal, struck_at: [Size?], size: Positi
   same_members_sorted(homes, onsets, (a, b) => a < b)
 }
 
-proof fn first_step_is_straight(course: Course) {
+internal proof fn first_step_is_straight(course: Course) {
   spec goal = course.goal
   spec struck_at = goal.struck_after(course.changes[..course.first_rung])
 
   claim goal.homes_in(struck_at) == goal.ladder.onsets(course.first_rung)
     and goal.starts_in(struck_at) == goal.homes_in(struck_at)
+  claim goal.ladder.starts(course.first_rung, 0) == goal.ladder.onsets(course.first_rung)
 
   struck_so_far(goal, course.changes, course.first_rung, course.first_rung)
   schedule.plan_so_far(
@@ -156,7 +153,7 @@ proof fn first_step_is_straight(course: Course) {
   struck_notes_are_a_rungs(course, course.first_rung)
 }
 
-proof fn last_step_is_the_goal(course: Course) {
+internal proof fn last_step_is_the_goal(course: Course) {
   spec goal = course.goal
   spec struck_at = goal.struck_after(course.changes)
 
@@ -167,36 +164,15 @@ proof fn last_step_is_the_goal(course: Course) {
   prove every end in 0..=struck_at.size { struck_notes(struck_at, end) == range_list(0, end) }
 }
 
-internal proof fn course_has_its_ends(
-  ladder: Ladder,
-  note_count: Int,
-  syncopation: Percent,
-  start: Int,
-) {
-  claim if ladder.course(note_count, syncopation, start) is some(course)
-      and course.step(1) is some(first)
-      and ladder.rung(start) is some(rung) {
-    first.rhythm == rung
-  }
+internal proof fn course_has_a_change_for_each_shift(course: Course) {
+  spec goal = course.goal
 
-  claim if ladder.course(note_count, syncopation, start) is some(course)
-      and course.step(course.size()) is some(last)
-      and ladder.rung(note_count, syncopation) is some(goal) {
-    last.rhythm == goal
-  }
+  claim course.changes.size
+    == goal.homes.size
+      + range_list(0, goal.homes.size).count(note => goal.starts[note] != goal.homes[note])
 
-  claim if ladder.course(note_count, syncopation, start) is some(course)
-      and ladder.rung(note_count, syncopation) is some(goal) {
-    course.size() == 1 + note_count - start + goal.notes.count(note => note.early > 0)
-  }
-
-  if ladder.course(note_count, syncopation, start) is some(course) {
-    first_step_is_straight(course)
-    last_step_is_the_goal(course)
-    prove ladder.starts(start, 0) == ladder.onsets(start)
-    prove course.goal.weakening().count(levels => levels > 0) == range_list(0, note_count)
-      .count(note => course.goal.starts[note] != course.goal.homes[note])
-  }
+  prove goal.weakening().count(levels => levels > 0)
+    == range_list(0, goal.homes.size).count(note => goal.starts[note] != goal.homes[note])
 }
 
 internal proof fn step_has_a_rungs_notes(course: Course, number: Int) {
