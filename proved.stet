@@ -1,5 +1,5 @@
-// The rules of NOTES.md that are proved, stated for the calls that a user makes. Nothing imports
-// this file.
+// The rules of NOTES.md that are proved, by subject, and stated for the calls that a user makes.
+// Nothing imports this file. It can't see inside a ladder, so its proofs call lemmas that can.
 
 part proofs/rules
 
@@ -11,7 +11,25 @@ import ./rhythms {
 import ./timing { counts_every_part }
 import ./tree { has_short_part, is_allowed, is_final, is_part_of_beat }
 
-// Rules 1 and 2, measured against the meter and the minimum that the user gave.
+// The bar and the minimum. Notes and rests add up to exactly one bar, and none is too short. That
+// holds for a rung and for a step of a course, with or without swing.
+
+// This measures against the meter and the minimum that the user gave, and not the rhythm's own
+// record of them.
+spec fn is_as_asked(rhythm: Rhythm, meter: Meter, style: Style) -> Bool {
+  total_time(rhythm.notes) * meter.unit == meter.depths.size * rhythm.ticks.per_whole
+    and every note in rhythm.notes {
+      is_long_enough(note.length, rhythm, style)
+        and (note.rest == 0 or is_long_enough(note.rest, rhythm, style))
+    }
+}
+
+spec fn total_time(notes: [Note]) -> Int { notes.sum(note => note.length + note.rest) }
+
+spec fn is_long_enough(ticks: Int, rhythm: Rhythm, style: Style) -> Bool {
+  ticks * style.shortest.denominator >= style.shortest.numerator * rhythm.ticks.per_whole
+}
+
 pub fn any_rung(
   meter: Meter,
   style: Style,
@@ -26,88 +44,66 @@ pub fn any_rung(
   rhythm
 }
 
-spec fn total_time(notes: [Note]) -> Int { notes.sum(note => note.length + note.rest) }
-
-spec fn is_long_enough(ticks: Int, rhythm: Rhythm, style: Style) -> Bool {
-  ticks * style.shortest.denominator >= style.shortest.numerator * rhythm.ticks.per_whole
-}
-
-// Rule 3.
-pub proof fn denser_keeps_every_onset(ladder: Ladder, fewer: Int, more: Int) {
-  require fewer <= more
-  claim if ladder.rung(fewer) is some(sparser) and ladder.rung(more) is some(denser) {
-    every note in sparser.notes {
-      any kept in denser.notes { kept.start == note.start }
-    }
-  }
-}
-
-// Rule 3, for the list that `rungs` returns.
-pub proof fn later_rungs_keep_every_onset(
-  ladder: Ladder,
-  at_most: Positive,
-  earlier: Int,
-  later: Int,
-) {
-  spec rungs = ladder.rungs(at_most: at_most)
-
-  claim if 0 <= earlier <= later < rungs.size {
-    every note in rungs[earlier].notes {
-      any kept in rungs[later].notes { kept.start == note.start }
-    }
-  } by {
-    denser_keeps_every_onset(ladder, rungs[earlier].notes.size, rungs[later].notes.size)
-  }
-}
-
-// Rule 4, as a comparison with the same rung before syncopation.
-pub proof fn shifts_never_collide(ladder: Ladder, note_count: Int, syncopation: Percent) {
-  claim if ladder.rung(note_count) is some(straight)
-      and ladder.rung(note_count, syncopation) is some(shifted) {
-    shifted.notes.size == straight.notes.size and every index, note in shifted.notes {
-      note.start + note.early == straight.notes[index].start
-        and 0 <= note.start <= straight.notes[index].start
-        and every before in 0..index {
-          shifted.notes[before].start < note.start and straight.notes[before].start < note.start
-        }
-    }
-  }
-}
-
-// Rule 5. Ties and rests never make a syncopation, and a shift always does.
-pub proof fn syncopated_exactly_if_shifted(ladder: Ladder, note_count: Int, syncopation: Percent) {
-  claim if ladder.rung(note_count, syncopation) is some(rhythm) {
-    every note in rhythm.notes {
-      note.is_syncopated(ladder.positions()) == (note.early > 0)
-        and (syncopation > 0 or note.early == 0)
-    }
-  }
-
-  rhythms.only_shifts_syncopate(ladder, note_count, syncopation)
-}
-
-// Rule 5. Each note that's shifted is still shifted, and as far, when more is asked for.
-pub proof fn more_syncopation_keeps_every_shift(
-  ladder: Ladder,
+// A step's shifted notes also stay clear of the others, as `shifts_never_collide` says of a rung's.
+pub fn any_step(
+  meter: Meter,
+  style: Style,
+  edit rng: Rng,
   note_count: Int,
-  less: Percent,
-  more: Percent,
-) {
-  require less <= more
-  claim if ladder.rung(note_count, less) is some(milder)
-      and ladder.rung(note_count, more) is some(bolder) {
-    every index, note in milder.notes { note.early == 0 or note.early == bolder.notes[index].early }
-  }
+  syncopation: Percent,
+  start: Int,
+  number: Int,
+) -> Rhythm? {
+  claim if succeeds and result is some(rhythm) { is_as_asked(rhythm, meter, style) }
+  claim if succeeds and result is some(rhythm) { rhythm.keeps_notes_apart() }
 
-  claim if ladder.rung(note_count, less) is some(milder)
-      and ladder.rung(note_count, more) is some(bolder) {
-    milder.notes.count(note => note.early > 0) <= bolder.notes.count(note => note.early > 0)
-  }
-
-  rhythms.shifts_are_kept(ladder, note_count, less, more)
+  course = try rhythms.grow(meter, edit rng, style).course(note_count, syncopation, start)
+  rhythm = (try course.step(number)).rhythm
+  proof rhythm_is_as_asked(rhythm, meter, style)
+  rhythm
 }
 
-// Rule 6, for the densest rung.
+pub fn any_swung_rung(
+  meter: Meter,
+  style: Style,
+  edit rng: Rng,
+  note_count: Int,
+  syncopation: Percent,
+) -> Rhythm? {
+  claim if succeeds and result is some(rhythm) { is_as_asked(rhythm, meter, style) }
+
+  rhythm = try rhythms.grow(meter, edit rng, style).rung(note_count, syncopation)
+  proof swung_rhythm_is_as_asked(rhythm, meter, style)
+  rhythm.swung()
+}
+
+pub fn any_swung_step(
+  meter: Meter,
+  style: Style,
+  edit rng: Rng,
+  note_count: Int,
+  syncopation: Percent,
+  start: Int,
+  number: Int,
+) -> Rhythm? {
+  claim if succeeds and result is some(rhythm) { is_as_asked(rhythm, meter, style) }
+
+  course = try rhythms.grow(meter, edit rng, style).course(note_count, syncopation, start)
+  rhythm = (try course.step(number)).rhythm
+  proof swung_rhythm_is_as_asked(rhythm, meter, style)
+  rhythm.swung()
+}
+
+// In a player's own units, the bar is still exactly filled, and nothing runs backward.
+pub proof fn rescaling_keeps_the_bar(ticks: Ticks, units: Positive, earlier: Int, later: Int) {
+  require 0 <= earlier <= later <= ticks.per_bar
+  claim ticks.rescale(0, units) == 0 and ticks.rescale(ticks.per_bar, units) == units
+  claim ticks.rescale(earlier, units) <= ticks.rescale(later, units)
+}
+
+// Subdivisions. A ladder only uses those that were allowed, with exact timings.
+
+// Each note of the densest rung is whole beats, or an allowed part of one.
 pub fn densest_rung(meter: Meter, style: Style, edit rng: Rng) -> Rhythm? {
   claim if succeeds {
     result is some(rhythm) and rhythm.ticks.suit(meter, style.subdivisions, style.shortest)
@@ -151,7 +147,7 @@ spec fn cannot_be_split(note: Note, meter: Meter, style: Style, ticks: Ticks) ->
   }
 }
 
-// Rule 6, for the other rungs. Their notes start and stop only where the densest rung's do.
+// The other rungs' notes start and stop only where the densest rung's do.
 pub proof fn every_rung_is_on_the_grid(ladder: Ladder, note_count: Int, syncopation: Percent) {
   claim if ladder.rung(note_count, syncopation) is some(rhythm)
       and ladder.rung(ladder.size()) is some(densest) {
@@ -164,7 +160,7 @@ pub proof fn every_rung_is_on_the_grid(ladder: Ladder, note_count: Int, syncopat
   rhythms.densest_rung_has_every_leaf(ladder)
 }
 
-// Rule 8, in plain numbers. No ordinary meter or style is refused, whatever its subdivisions.
+// No ordinary meter or style is refused, whatever its subdivisions.
 pub fn ordinary_ladder(meter: Meter, style: Style, edit rng: Rng) -> Ladder {
   // The minimum is from a 32nd of a beat up to the whole bar.
   proved require style.shortest.denominator <= 32 * style.shortest.numerator * meter.unit
@@ -177,33 +173,36 @@ pub fn ordinary_ladder(meter: Meter, style: Style, edit rng: Rng) -> Ladder {
   rhythms.grow(meter, edit rng, style)
 }
 
-// Rule 9, from rung to rung.
-pub proof fn denser_is_harder(ladder: Ladder, fewer: Int, more: Int) {
-  require fewer < more
+// Density. Before syncopation, a denser rung keeps every onset of the sparser ones.
+
+pub proof fn denser_keeps_every_onset(ladder: Ladder, fewer: Int, more: Int) {
+  require fewer <= more
   claim if ladder.rung(fewer) is some(sparser) and ladder.rung(more) is some(denser) {
-    sparser.difficulty < denser.difficulty
-  } by {
-    rhythms.straight_scores_rise(ladder, fewer, more)
+    every note in sparser.notes {
+      any kept in denser.notes { kept.start == note.start }
+    }
   }
 }
 
-// Rule 9, on one rung.
-pub proof fn more_syncopated_is_harder(
+// The same holds in the list that `rungs` returns.
+pub proof fn later_rungs_keep_every_onset(
   ladder: Ladder,
-  note_count: Int,
-  less: Percent,
-  more: Percent,
+  at_most: Positive,
+  earlier: Int,
+  later: Int,
 ) {
-  require less <= more
-  claim if ladder.rung(note_count, less) is some(milder)
-      and ladder.rung(note_count, more) is some(bolder) {
-    milder == bolder or milder.difficulty < bolder.difficulty
-  }
+  spec rungs = ladder.rungs(at_most: at_most)
 
-  rhythms.syncopated_scores_rise(ladder, note_count, less, more)
+  claim if 0 <= earlier <= later < rungs.size {
+    every note in rungs[earlier].notes {
+      any kept in rungs[later].notes { kept.start == note.start }
+    }
+  } by {
+    denser_keeps_every_onset(ladder, rungs[earlier].notes.size, rungs[later].notes.size)
+  }
 }
 
-// Rule 10.
+// Without ties or syncopation, no position has a note while a stronger one has none.
 pub fn untied_ladder(meter: Meter, style: Style, edit rng: Rng) -> Ladder {
   proved require style.ties == 0
   claim if succeeds {
@@ -222,8 +221,22 @@ pub fn untied_ladder(meter: Meter, style: Style, edit rng: Rng) -> Ladder {
   ladder
 }
 
-// Rule 11, for any meter. It goes by the meter's own beats, even those that the minimum leaves out
-// of the tree.
+// Syncopation. There's none unless it's asked for, and asking for more never gives less.
+
+// Ties and rests never make a syncopation, and a shift always does.
+pub proof fn syncopated_exactly_if_shifted(ladder: Ladder, note_count: Int, syncopation: Percent) {
+  claim if ladder.rung(note_count, syncopation) is some(rhythm) {
+    every note in rhythm.notes {
+      note.is_syncopated(ladder.positions()) == (note.early > 0)
+        and (syncopation > 0 or note.early == 0)
+    }
+  }
+
+  rhythms.only_shifts_syncopate(ladder, note_count, syncopation)
+}
+
+// No straight note is held across a stronger beat. This goes by the meter's own beats, even those
+// that the minimum leaves out of the tree.
 pub fn straight_rung(meter: Meter, style: Style, edit rng: Rng, note_count: Int) -> Rhythm? {
   claim if succeeds and result is some(rhythm) {
     every note in rhythm.notes { not note.crosses_stronger_beat(meter, rhythm.ticks.per_beat) }
@@ -234,14 +247,85 @@ pub fn straight_rung(meter: Meter, style: Style, edit rng: Rng, note_count: Int)
   ladder.rung(note_count)
 }
 
-// Rule 1, in a player's own units. The bar is still exactly filled, and nothing runs backward.
-pub proof fn rescaling_keeps_the_bar(ticks: Ticks, units: Positive, earlier: Int, later: Int) {
-  require 0 <= earlier <= later <= ticks.per_bar
-  claim ticks.rescale(0, units) == 0 and ticks.rescale(ticks.per_bar, units) == units
-  claim ticks.rescale(earlier, units) <= ticks.rescale(later, units)
+// Each note that's shifted is still shifted, and as far, when more is asked for.
+pub proof fn more_syncopation_keeps_every_shift(
+  ladder: Ladder,
+  note_count: Int,
+  less: Percent,
+  more: Percent,
+) {
+  require less <= more
+  claim if ladder.rung(note_count, less) is some(milder)
+      and ladder.rung(note_count, more) is some(bolder) {
+    every index, note in milder.notes { note.early == 0 or note.early == bolder.notes[index].early }
+  }
+
+  claim if ladder.rung(note_count, less) is some(milder)
+      and ladder.rung(note_count, more) is some(bolder) {
+    milder.notes.count(note => note.early > 0) <= bolder.notes.count(note => note.early > 0)
+  }
+
+  rhythms.shifts_are_kept(ladder, note_count, less, more)
 }
 
-// Rule 14. A note keeps its own place, and once it's early, it stays where it is.
+// Compared with the same rung before syncopation, no note is lost, and none lands on or passes
+// another.
+pub proof fn shifts_never_collide(ladder: Ladder, note_count: Int, syncopation: Percent) {
+  claim if ladder.rung(note_count) is some(straight)
+      and ladder.rung(note_count, syncopation) is some(shifted) {
+    shifted.notes.size == straight.notes.size and every index, note in shifted.notes {
+      note.start + note.early == straight.notes[index].start
+        and 0 <= note.start <= straight.notes[index].start
+        and every before in 0..index {
+          shifted.notes[before].start < note.start and straight.notes[before].start < note.start
+        }
+    }
+  }
+}
+
+// Difficulty. Before syncopation, a denser rung scores higher. On one rung, more syncopation scores
+// higher, unless it changes nothing.
+
+pub proof fn denser_is_harder(ladder: Ladder, fewer: Int, more: Int) {
+  require fewer < more
+  claim if ladder.rung(fewer) is some(sparser) and ladder.rung(more) is some(denser) {
+    sparser.difficulty < denser.difficulty
+  } by {
+    rhythms.straight_scores_rise(ladder, fewer, more)
+  }
+}
+
+pub proof fn more_syncopated_is_harder(
+  ladder: Ladder,
+  note_count: Int,
+  less: Percent,
+  more: Percent,
+) {
+  require less <= more
+  claim if ladder.rung(note_count, less) is some(milder)
+      and ladder.rung(note_count, more) is some(bolder) {
+    milder == bolder or milder.difficulty < bolder.difficulty
+  }
+
+  rhythms.syncopated_scores_rise(ladder, note_count, less, more)
+}
+
+// Courses. Each step is harder than the one before and undoes nothing, and the last is the goal.
+
+// A step's change is all that's new in its onsets.
+pub proof fn each_step_makes_one_change(course: Course, number: Positive) {
+  claim if course.step(number - 1) is some(before) and course.step(number) is some(after) {
+    after.change is some(change) and change.is_all_that_differs(before.rhythm, after.rhythm)
+  }
+
+  if course.step(number - 1) is some(before)
+      and course.step(number) is some(after)
+      and after.change is some(change) {
+    rhythms.step_makes_its_change(course, before, after, change)
+  }
+}
+
+// A note keeps its own place, and once it's early, it stays where it is.
 pub proof fn each_step_is_harder_and_undoes_nothing(course: Course, number: Positive) {
   claim if course.step(number - 1) is some(before) and course.step(number) is some(after) {
     before.rhythm.difficulty < after.rhythm.difficulty and every note in before.rhythm.notes {
@@ -260,39 +344,40 @@ pub proof fn each_step_is_harder_and_undoes_nothing(course: Course, number: Posi
   }
 }
 
-// A step's change is all that's new in its onsets.
-pub proof fn each_step_makes_one_change(course: Course, number: Positive) {
-  claim if course.step(number - 1) is some(before) and course.step(number) is some(after) {
-    after.change is some(change) and change.is_all_that_differs(before.rhythm, after.rhythm)
-  }
-
-  if course.step(number - 1) is some(before)
-      and course.step(number) is some(after)
-      and after.change is some(change) {
-    rhythms.step_makes_its_change(course, before, after, change)
-  }
-}
-
-// Rule 15, measured against the meter and the minimum that the user gave.
-pub fn any_step(
-  meter: Meter,
-  style: Style,
-  edit rng: Rng,
+// A step has the notes of the rung of its size. Each is on its own place, or where the goal has it.
+pub proof fn step_is_between_its_rung_and_the_goal(
+  ladder: Ladder,
   note_count: Int,
   syncopation: Percent,
   start: Int,
   number: Int,
-) -> Rhythm? {
-  claim if succeeds and result is some(rhythm) { is_as_asked(rhythm, meter, style) }
-  claim if succeeds and result is some(rhythm) { rhythm.keeps_notes_apart() }
+) {
+  claim if ladder.course(note_count, syncopation, start) is some(course)
+      and course.step(number) is some(step)
+      and ladder.rung(step.rhythm.notes.size) is some(straight)
+      and ladder.rung(note_count, syncopation) is some(goal) {
+    every index, note in step.rhythm.notes {
+      note.start + note.early == straight.notes[index].start
+        and (note.early == 0
+          or any same in goal.notes { same.start == note.start and same.early == note.early })
+    }
+  }
 
-  course = try rhythms.grow(meter, edit rng, style).course(note_count, syncopation, start)
-  rhythm = (try course.step(number)).rhythm
-  proof rhythm_is_as_asked(rhythm, meter, style)
-  rhythm
+  // As in a rung, just the shifted notes are syncopated.
+  claim if ladder.course(note_count, syncopation, start) is some(course)
+      and course.step(number) is some(step) {
+    every note in step.rhythm.notes {
+      note.is_syncopated(ladder.positions()) == (note.early > 0)
+        and (syncopation > 0 or note.early == 0)
+    }
+  }
+
+  if ladder.course(note_count, syncopation, start) is some(course) {
+    rhythms.step_has_a_rungs_notes(course, number)
+  }
 }
 
-// Rule 16. A course also begins on its first rung, and has a step for each note and each shift.
+// A course begins on its first rung, ends on its goal, and has a step for each note and each shift.
 pub proof fn course_leads_to_its_goal(
   ladder: Ladder,
   note_count: Int,
@@ -323,7 +408,6 @@ pub proof fn course_leads_to_its_goal(
   }
 }
 
-// Rule 16, for lessons.
 pub proof fn lessons_end_on_the_goal(
   ladder: Ladder,
   note_count: Int,
@@ -340,40 +424,9 @@ pub proof fn lessons_end_on_the_goal(
   course_leads_to_its_goal(ladder, note_count, syncopation, start)
 }
 
-// A step has the notes of the rung of its size. Each is on its own place, or where the goal has it.
-pub proof fn step_is_between_its_rung_and_the_goal(
-  ladder: Ladder,
-  note_count: Int,
-  syncopation: Percent,
-  start: Int,
-  number: Int,
-) {
-  claim if ladder.course(note_count, syncopation, start) is some(course)
-      and course.step(number) is some(step)
-      and ladder.rung(step.rhythm.notes.size) is some(straight)
-      and ladder.rung(note_count, syncopation) is some(goal) {
-    every index, note in step.rhythm.notes {
-      note.start + note.early == straight.notes[index].start
-        and (note.early == 0
-          or any same in goal.notes { same.start == note.start and same.early == note.early })
-    }
-  }
+// Swing. It keeps every note and rest, in the same order and in the same beat.
 
-  // Rule 5.
-  claim if ladder.course(note_count, syncopation, start) is some(course)
-      and course.step(number) is some(step) {
-    every note in step.rhythm.notes {
-      note.is_syncopated(ladder.positions()) == (note.early > 0)
-        and (syncopation > 0 or note.early == 0)
-    }
-  }
-
-  if ladder.course(note_count, syncopation, start) is some(course) {
-    rhythms.step_has_a_rungs_notes(course, number)
-  }
-}
-
-// Rule 17. Times that differed still do, so no note, rest or shift shrinks to nothing.
+// Times that differed still do, so no note, rest or shift shrinks to nothing.
 pub proof fn swing_keeps_everything_in_order(
   rhythm: Rhythm,
   index: Int,
@@ -400,7 +453,7 @@ pub proof fn swing_keeps_everything_in_order(
   }
 }
 
-// Rule 18.
+// Whatever is on a beat stays there, and nothing moves earlier or into another beat.
 pub proof fn swing_keeps_to_the_beats(rhythm: Rhythm, index: Int, point: Point) {
   require rhythm.is_within_bar(), 0 <= index < rhythm.notes.size
   claim if rhythm.swung() is some(swung) {
@@ -412,8 +465,7 @@ pub proof fn swing_keeps_to_the_beats(rhythm: Rhythm, index: Int, point: Point) 
   }
 }
 
-// Rules 1, 2, 4 and 17. Every rung and step meets these requirements, and so does the result, so it
-// can be swung again.
+// Every rung and step meets these requirements, and so does the result, so it can be swung again.
 pub proof fn swing_keeps_a_rhythm_sound(rhythm: Rhythm) {
   require rhythm.is_within_bar(), rhythm.fills_bar()
   require rhythm.has_nothing_too_short(), rhythm.keeps_notes_apart()
@@ -427,45 +479,4 @@ pub proof fn swing_keeps_a_rhythm_sound(rhythm: Rhythm) {
   }
 
   if rhythm.swung() is some(swung) { notes.swung_rhythm_is_sound(rhythm, swung) }
-}
-
-// Rules 1 and 2 with swing, measured against the meter and the minimum that the user gave.
-pub fn any_swung_rung(
-  meter: Meter,
-  style: Style,
-  edit rng: Rng,
-  note_count: Int,
-  syncopation: Percent,
-) -> Rhythm? {
-  claim if succeeds and result is some(rhythm) { is_as_asked(rhythm, meter, style) }
-
-  rhythm = try rhythms.grow(meter, edit rng, style).rung(note_count, syncopation)
-  proof swung_rhythm_is_as_asked(rhythm, meter, style)
-  rhythm.swung()
-}
-
-// The same, for a step of a course.
-pub fn any_swung_step(
-  meter: Meter,
-  style: Style,
-  edit rng: Rng,
-  note_count: Int,
-  syncopation: Percent,
-  start: Int,
-  number: Int,
-) -> Rhythm? {
-  claim if succeeds and result is some(rhythm) { is_as_asked(rhythm, meter, style) }
-
-  course = try rhythms.grow(meter, edit rng, style).course(note_count, syncopation, start)
-  rhythm = (try course.step(number)).rhythm
-  proof swung_rhythm_is_as_asked(rhythm, meter, style)
-  rhythm.swung()
-}
-
-spec fn is_as_asked(rhythm: Rhythm, meter: Meter, style: Style) -> Bool {
-  total_time(rhythm.notes) * meter.unit == meter.depths.size * rhythm.ticks.per_whole
-    and every note in rhythm.notes {
-      is_long_enough(note.length, rhythm, style)
-        and (note.rest == 0 or is_long_enough(note.rest, rhythm, style))
-    }
 }
