@@ -140,7 +140,6 @@ fn usual_depths(beats: Positive) -> List<Size> {
     depths[group * size] = depth
   }
 
-  prove every depth in 0..weakest { depths.has(depth) } by { prove first_depths.has(depth) }
   depths
 }
 

@@ -35,6 +35,7 @@ pub fn Rhythm.swung(self) -> Rhythm? {
     @swung_time(tick, finer.shortest)
       == finer_time(tick, @ticks.per_beat, not swing.straight.has(tick / @ticks.per_beat))
   } by {
+    // Only an importer needs this line, so it mustn't be pruned.
     unfold @swung_time(tick, finer.shortest)
   }
 
