@@ -39,7 +39,7 @@ fn main() {
 1125 to 1375 ms
 1375 to 2000 ms
 ```
-The first five lines are rhythms, each after its difficulty. Lengths print as parts of a whole note. A rest is in brackets, and `<` marks a note that comes early.
+The first five lines of output are rhythms, each after its difficulty. Lengths print as parts of a whole note. A rest is in brackets, and `<` marks a note that comes early.
 
 In this folder, demo/main.stet draws ladders in three meters. Build it with `stet build demo/main.stet -o tmp/demo`, and run `tmp/demo`, or `tmp/demo 7` for another seed.
 
@@ -51,7 +51,7 @@ Some positions are stronger than others, and the difference is counted in *level
 The first rung has one note, on the downbeat. Each further rung adds a note, on strong positions first, until the densest rung has one on every position. The time at which a note begins is its *onset*. Syncopation *shifts* a note from its *own place* to a weaker position ahead of it, so that it comes *early*.
 
 ## Ladders and rhythms
-A ladder makes all of its random choices as it's grown, so a rung is the same whenever you ask for it.
+A ladder makes all of its random choices as it's grown, so a rung is the same whenever you ask for it. Times are counted in *ticks*, which are small enough that every allowed subdivision comes out exact.
 
 | Call | Returns |
 |-|-|
